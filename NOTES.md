@@ -1,0 +1,17 @@
+# Notes
+
+## Open questions
+- **May a required job leave some axes open?** The spec doesn't say. Here it may, and the program
+  fills them in. Any job that has all of its choices counts as that job, so one job can meet several.
+- **What if the forbidden pairs leave no job at all?** The spec would allow a plan with no jobs and
+  every pair listed as unplaced, but a build with no jobs looks like one that passed. It's refused.
+
+## Rules that must always hold
+1. No job has two choices that I said can't go together, and each has one choice from every axis.
+2. Every job that I insisted on is there. If one can't be built, I'm told so and get no plan.
+3. Each permitted pair is either in a job that the coverage table names, or is listed as unplaced.
+   It's called impossible only if no job at all could hold it.
+4. No job is wasted: removing any optional job would lose a covered pair.
+5. Every job runs on exactly one machine, and no machine has more work than another by more than
+   one job's time.
+6. The output folder holds one whole plan, never a mix of two, and my own files aren't lost to it.
