@@ -1,0 +1,38 @@
+// These tests run the real main on a simulated machine.
+import server/scenarios { CommandResult, run_command }
+
+const small = "axis os: linux, windows\naxis cc: gcc, msvc\nforbid os=linux cc=msvc\n"
+
+// Runs a test's commands on a machine where the file m has this text.
+fn with_matrix(text: Str, scene: fn()) {
+  scenarios.run(main, autostart: false, files: [("m", text)], scene)
+}
+
+fn refusal(exit_code: Int, message: Str) -> CommandResult {
+  CommandResult { exit_code, stderr: "lean-matrix: {message}\n" }
+}
+
+test "the permitted pairs are counted" with scenarios {
+  with_matrix(small, () => {
+    expect run_command("m") == CommandResult { stdout: "3 permitted pairs\n" }
+  })
+}
+
+test "a mistake is reported with its line" with scenarios {
+  with_matrix("{small}forbid os=bsd cc=gcc", () => {
+    expect run_command("m") == refusal(1, "m:4: os has no value 'bsd'")
+  })
+}
+
+test "fewer than two axes are refused" with scenarios {
+  with_matrix(each("", "axis os: linux, windows"), () => {
+    expect run_command("m") == refusal(1, "m: it takes at least two axes to make a pair")
+  })
+}
+
+test "a missing file or a wrong command line exits with 2" with scenarios {
+  with_matrix(small, () => {
+    expect run_command("x") == refusal(2, "x: no such file or folder")
+    expect run_command("").exit_code == 2
+  })
+}

@@ -1,0 +1,67 @@
+// The choices that a build can make, and the pairs of them that can't go together.
+
+// One value of one axis, such as os=linux. Choices are numbered from 0, in the order declared.
+pub type Choice = Size
+
+pub data Axis { name: Text, choices: List<Choice> }
+pub data Value { axis: Size, name: Text }
+pub data Pair { first: Choice, second: Choice }
+
+pub type Matrix {
+  pub readonly axes: List<Axis> = [],
+  pub readonly values: List<Value> = [],          // by choice
+  pub readonly forbidden: List<List<Bool>> = [],  // by two choices, in either order
+}
+
+pub fn Matrix.new() -> Matrix { Matrix {} }
+
+// Adds an axis that has no choices yet, and returns its position.
+pub fn Matrix.add_axis(edit self, name: Str) -> Size {
+  @axes.push(Axis { name, choices: [] })
+  @axes.size - 1
+}
+
+pub fn Matrix.add_choice(edit self, axis: Size, name: Str) {
+  require axis < @axes.size
+
+  @axes[axis].choices.push(@values.size)
+  @values.push(Value { axis, name })
+  for edit row in @forbidden { row.push(false) }
+  @forbidden.push(List.filled(@values.size, false))
+}
+
+pub fn Matrix.forbid(edit self, first: Choice, second: Choice) {
+  require first < @values.size, second < @values.size, @axis_of(first) != @axis_of(second)
+
+  @forbidden[first][second] = true
+  @forbidden[second][first] = true
+}
+
+pub fn Matrix.axis_of(self, choice: Choice) -> Size { @values[choice].axis }
+
+pub fn Matrix.find_axis(self, name: Str) -> Size? {
+  Size(try @axes.find_where(axis => axis.name == name))
+}
+
+pub fn Matrix.find_choice(self, axis: Size, name: Str) -> Choice? {
+  try @axes[axis].choices.first_where(choice => @values[choice].name == name)
+}
+
+// A choice as the user writes it, such as os=linux.
+pub fn Matrix.label(self, choice: Choice) -> Text {
+  "{@axes[@axis_of(choice)].name}={@values[choice].name}"
+}
+
+// Every two choices from different axes that aren't forbidden together, in the order declared.
+pub fn Matrix.permitted_pairs(self) -> List<Pair> {
+  var pairs = List<Pair>()
+  for first in 0..@values.size {
+    for second in first + 1..@values.size {
+      if @axis_of(first) != @axis_of(second) and not @forbidden[first][second] {
+        pairs.push(Pair { first, second })
+      }
+    }
+  }
+
+  pairs
+}

@@ -1,0 +1,110 @@
+// Reads a matrix file. README.md describes the format.
+import unicode
+import ./matrix { Choice, Matrix }
+
+pub data Mistake { line: Int, message: Text }
+
+// A line that isn't blank, split at its first word.
+data Statement { line: Int, keyword: Str, rest: Str }
+
+const blanks = ascii_set(" \t")
+
+pub fn parse(text: Str) -> Matrix {
+  statements = statements_of(text)
+  var matrix = Matrix.new()
+
+  // The axes are read first, so that a line may name one that's declared below it.
+  for statement in statements {
+    if statement.keyword == "axis" { statement.read_axis(edit matrix) }
+  }
+
+  for statement in statements {
+    match statement.keyword {
+      "axis" => {}
+      "forbid" => statement.read_forbid(edit matrix)
+      else => fail statement.mistake("a line begins with axis or forbid, not '{statement.keyword}'")
+    }
+  }
+
+  matrix
+}
+
+fn statements_of(text: Str) -> List<Statement> {
+  var statements = List<Statement>()
+  for index, whole_line in text.trim_prefix("\u{feff}").lines() {
+    content = without_comment(whole_line).trim()
+    if content.is_empty() { continue }
+    end = content.find_in(blanks) else content.size
+    statements.push(Statement {
+      line: index + 1,
+      keyword: content[..end],
+      rest: content[end..].trim(),
+    })
+  }
+
+  statements
+}
+
+// Only a # that begins a word starts a comment, so that c# can be a value.
+fn without_comment(line: Str) -> Str {
+  for at, byte in line.bytes {
+    if byte == '#' and (at == 0 or blanks.has(line[at - 1])) { return line[..at] }
+  }
+
+  line
+}
+
+fn Statement.mistake(self, take message: Text) -> Mistake { Mistake { line: @line, message } }
+
+// axis os: linux, macos
+fn Statement.read_axis(self, edit matrix: Matrix) {
+  (before, some(values)) = @rest.cut(':') else fail @mistake("expected 'axis NAME: VALUE, VALUE'")
+  name = before.trim()
+  if not is_axis_name(name) {
+    fail @mistake("an axis name is a letter and then letters, digits, _, - or ., not '{name}'")
+  }
+
+  if matrix.find_axis(name) is not none { fail @mistake("the axis {name} is declared twice") }
+  axis = matrix.add_axis(name)
+  for part in values.split(',') {
+    value = part.trim()
+    if value.is_empty() { fail @mistake("a value of {name} is missing") }
+    if value.chars.any(c => c.is_space() or c.is_unsafe_to_print()) {
+      fail @mistake("'{value}' has a space or a control character: put commas between values")
+    }
+
+    if matrix.find_choice(axis, value) is not none { fail @mistake("{name} has {value} twice") }
+    matrix.add_choice(axis, value)
+  }
+}
+
+fn is_axis_name(name: Str) -> Bool {
+  [first, ..] = name.char_list() else return false
+  unicode.is_letter(first)
+    and name.chars.all(c => unicode.is_letter(c) or c is '0'..='9' | '_' | '-' | '.')
+}
+
+// forbid os=linux,macos compiler=msvc
+fn Statement.read_forbid(self, edit matrix: Matrix) {
+  [left, right] = @rest.words().list() else fail @mistake("expected 'forbid AXIS=VALUE AXIS=VALUE'")
+  firsts = @read_choices(matrix, left)
+  seconds = @read_choices(matrix, right)
+  for first in firsts {
+    for second in seconds {
+      if matrix.axis_of(first) == matrix.axis_of(second) {
+        fail @mistake("a forbidden pair needs two different axes")
+      }
+
+      matrix.forbid(first, second)
+    }
+  }
+}
+
+// Reads one or more choices from one axis, as in os=linux,macos.
+fn Statement.read_choices(self, matrix: Matrix, word: Str) -> List<Choice> {
+  (name, some(values)) = word.cut('=') else fail @mistake("expected AXIS=VALUE, not '{word}'")
+  axis = matrix.find_axis(name) else fail @mistake("there's no axis '{name}'")
+  values.split(',').map(value => {
+    matrix.find_choice(axis, value) else fail @mistake("{name} has no value '{value}'")
+  })
+}

@@ -1,0 +1,70 @@
+const two_axes = "axis os: linux, macos, windows\naxis cc: gcc, msvc\n"
+
+fn labels(text: Str) -> List<Text> {
+  matrix = parse(text)
+  List.filled_by(matrix.values.size, choice => matrix.label(choice))
+}
+
+fn permitted(text: Str) -> List<Text> {
+  matrix = parse(text)
+  matrix.permitted_pairs().map(pair => "{matrix.label(pair.first)} {matrix.label(pair.second)}")
+}
+
+// What's wrong with a line that follows the two axes.
+fn complaint(line: Str) -> Text {
+  _ = parse("{two_axes}{line}") catch mistake {
+    expect mistake.line == 3
+    return mistake.message
+  }
+
+  "nothing"
+}
+
+test "axes keep their values in order" {
+  expect labels(two_axes) == ["os=linux", "os=macos", "os=windows", "cc=gcc", "cc=msvc"]
+}
+
+test "comments, blank lines, tabs, CR LF and a byte-order mark are skipped" {
+  expect labels("\u{feff}# Ours\r\n\r\n\taxis\tos : a ,b  # , c\r\n") == ["os=a", "os=b"]
+}
+
+test "a value can have punctuation" {
+  expect labels("axis x: c#, node:18, -DA=1, é") == ["x=c#", "x=node:18", "x=-DA=1", "x=é"]
+  expect permitted("axis x: -DA=1, b\naxis y: b\nforbid x=-DA=1 y=b") == ["x=b y=b"]
+}
+
+test "forbid takes several values, in either order, above or below the axes" {
+  expect permitted("forbid cc=msvc os=linux,macos\n{two_axes}forbid os=windows cc=gcc")
+    == ["os=linux cc=gcc", "os=macos cc=gcc", "os=windows cc=msvc"]
+}
+
+test "a wrong axis line is refused" {
+  expect complaint("axes db: a") == "a line begins with axis or forbid, not 'axes'"
+  expect complaint("axis db") == "expected 'axis NAME: VALUE, VALUE'"
+  expect complaint("axis os: bsd") == "the axis os is declared twice"
+  expect complaint("axis db: a, a") == "db has a twice"
+  expect complaint(each("axis db:", "axis db: a,", "axis db: a,,b")) == "a value of db is missing"
+  expect complaint("axis db: {each("a b", "a\u{1b}")}").contains("a space or a control character")
+  expect complaint("axis {each("", "1st", "a b", "a=b")}: x").starts_with("an axis name is")
+}
+
+test "a wrong forbid line is refused" {
+  expect complaint("forbid {each("", "os=linux", "os=linux cc=gcc cc=msvc")}")
+    == "expected 'forbid AXIS=VALUE AXIS=VALUE'"
+  expect complaint("forbid linux cc=gcc") == "expected AXIS=VALUE, not 'linux'"
+  expect complaint("forbid db=pg cc=gcc") == "there's no axis 'db'"
+  expect complaint("forbid os=Linux cc=gcc") == "os has no value 'Linux'"
+  expect complaint("forbid os=linux, cc=gcc") == "os has no value ''"
+  expect complaint("forbid os=linux os=macos") == "a forbidden pair needs two different axes"
+}
+
+const every_kind_of_line = "{two_axes}forbid os=linux,macos cc=msvc # no\n"
+
+test "a damaged file is read or refused, and never crashes" (position: u16, inserted: Text) {
+  at = Int(position) % every_kind_of_line.size
+  text = "{every_kind_of_line[..at]}{inserted}{every_kind_of_line[at + 1..]}"
+  _ = parse(text) catch mistake {
+    expect 1 <= mistake.line <= text.lines().size
+    return
+  }
+}
