@@ -3,6 +3,9 @@
 // One value of one axis, such as os=linux. Choices are numbered from 0, in the order declared.
 pub type Choice = Size
 
+// A choice for each axis, in the axes' order.
+pub type Job = List<Choice>
+
 pub data Axis { name: Text, choices: List<Choice> }
 pub data Value { axis: Size, name: Text }
 pub data Pair { first: Choice, second: Choice }

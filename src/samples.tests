@@ -1,0 +1,77 @@
+// Small generated matrices, and slow, obvious answers about them that use none of the program's
+// code. A job here is a list of labels, such as ["a0=v1", "a1=v0"].
+
+type Few = Int where 0 <= it <= 59
+type Shape = List<Few> where 2 <= it.size <= 5
+
+// The numbers are taken modulo the number of axes or values, so that any of them will do.
+pub data Sample { shape: Shape, bans: List<((Few, Few), (Few, Few))> }
+
+// The labels on each axis.
+pub fn Sample.axes(self) -> List<List<Text>> {
+  List.filled_by(@shape.size, axis => {
+    List.filled_by(@width(axis), value => @label((axis, value)))
+  })
+}
+
+fn Sample.width(self, axis: Int) -> Int { [2, 3, 1][@shape[axis] % 3] }
+
+fn Sample.label(self, place: (Int, Int)) -> Text {
+  axis = place.0 % @shape.size
+  "a{axis}=v{place.1 % @width(axis)}"
+}
+
+fn Sample.forbidden(self) -> List<(Text, Text)> {
+  @bans
+    .map(((first, second)) => (@label((first.0, first.1)), @label((second.0, second.1))))
+    .filter(((first, second)) => first[..2] != second[..2])
+}
+
+// The sample as a matrix file.
+pub fn Sample.file(self) -> Text {
+  var text = ""
+  for axis, labels in @axes() {
+    text.add("axis a{axis}: {labels.map(label => "{label[3..]}").join(", ")}\n")
+  }
+
+  for (first, second) in @forbidden() { text.add("forbid {first} {second}\n") }
+  text
+}
+
+pub fn Sample.has_forbidden_pair(self, labels: [Text]) -> Bool {
+  @forbidden().any(((first, second)) => labels.has(first) and labels.has(second))
+}
+
+// Tries every combination.
+pub fn Sample.possible_jobs(self) -> List<List<Text>> {
+  var jobs: List<List<Text>> = [[]]
+  for labels in @axes() {
+    jobs = jobs.flat_map(job => labels.map(label => job + [label]))
+  }
+
+  jobs.filter(job => not @has_forbidden_pair(job))
+}
+
+pub fn any_has_all(jobs: [List<Text>], labels: [Text]) -> Bool {
+  jobs.any(job => labels.all(label => job.has(label)))
+}
+
+// Each axis is a guest who picks a seat, and no two may take the same one. With more guests than
+// seats there's no job, and a search takes very long to be sure of that.
+pub fn seating(guests: Int, seats: Int) -> Text {
+  var text = ""
+  for guest in 0..guests {
+    text.add("axis g{guest}: {List.filled_by(seats, seat => "s{seat}").join(", ")}\n")
+    for other in 0..guest {
+      for seat in 0..seats { text.add("forbid g{other}=s{seat} g{guest}=s{seat}\n") }
+    }
+  }
+
+  text
+}
+
+// Axes with the same number of values each, and nothing forbidden.
+pub fn uniform(axes: Int, values: Int) -> Text {
+  list = List.filled_by(values, value => "v{value}").join(", ")
+  List.filled_by(axes, axis => "axis a{axis}: {list}\n").join("")
+}
