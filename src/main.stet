@@ -4,9 +4,13 @@ import io
 import system
 import ./matrix { Matrix }
 import ./parser
+import ./planner { Plan, Refusal }
 
 // Builds a short list of jobs in which every permitted pair of choices meets.
-data Options { matrix: cli.File }
+data Options {
+  matrix: cli.File,
+  max_backtracks: Size = 10_000,  // give up the search for one job after N dead ends
+}
 
 Options is cli.Cli { matrix as "MATRIX" }
 
@@ -26,9 +30,25 @@ fn read_matrix(file: cli.File) -> Matrix {
   matrix
 }
 
+fn make_plan(matrix: Matrix, options: Options) -> Plan {
+  planner.plan(matrix, options.max_backtracks) catch refusal {
+    fail Failure.bad_matrix("{options.matrix.text()}: {explain(refusal)}")
+  }
+}
+
+fn explain(refusal: Refusal) -> Text {
+  match refusal {
+    :no_job_possible => "the forbidden pairs rule out every job"
+    :no_job_found => "the search for a first job gave up: try a larger --max-backtracks"
+  }
+}
+
 fn run(options: Options) {
   matrix = read_matrix(options.matrix)
-  Console.print(matrix.permitted_pairs().size.with_noun("permitted pair", "permitted pairs"))
+  plan = make_plan(matrix, options)
+  for job in plan.jobs {
+    Console.print(job.map(choice => matrix.label(choice)).join(" "))
+  }
 }
 
 fn report(exit_code: u8, message: Str) -> u8 {

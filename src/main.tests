@@ -1,5 +1,6 @@
 // These tests run the real main on a simulated machine.
 import server/scenarios { CommandResult, run_command }
+import ./samples
 
 const small = "axis os: linux, windows\naxis cc: gcc, msvc\nforbid os=linux cc=msvc\n"
 
@@ -12,9 +13,10 @@ fn refusal(exit_code: Int, message: Str) -> CommandResult {
   CommandResult { exit_code, stderr: "lean-matrix: {message}\n" }
 }
 
-test "the permitted pairs are counted" with scenarios {
+test "the jobs are printed" with scenarios {
   with_matrix(small, () => {
-    expect run_command("m") == CommandResult { stdout: "3 permitted pairs\n" }
+    expect run_command("m")
+      == CommandResult { stdout: "os=linux cc=gcc\nos=windows cc=gcc\nos=windows cc=msvc\n" }
   })
 }
 
@@ -34,5 +36,13 @@ test "a missing file or a wrong command line exits with 2" with scenarios {
   with_matrix(small, () => {
     expect run_command("x") == refusal(2, "x: no such file or folder")
     expect run_command("").exit_code == 2
+  })
+}
+
+test "a matrix with no job is refused" with scenarios {
+  with_matrix(samples.seating(4, 3), () => {
+    expect run_command("m") == refusal(1, "m: the forbidden pairs rule out every job")
+    expect run_command("m --max-backtracks 1")
+      == refusal(1, "m: the search for a first job gave up: try a larger --max-backtracks")
   })
 }

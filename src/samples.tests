@@ -52,6 +52,18 @@ pub fn Sample.possible_jobs(self) -> List<List<Text>> {
   jobs.filter(job => not @has_forbidden_pair(job))
 }
 
+pub fn Sample.permitted_pairs(self) -> List<List<Text>> {
+  axes = @axes()
+  var pairs = List<List<Text>>()
+  for at, firsts in axes {
+    for first in firsts {
+      for second in axes[at + 1..].flatten() { pairs.push([first, second]) }
+    }
+  }
+
+  pairs.filter(pair => not @has_forbidden_pair(pair))
+}
+
 pub fn any_has_all(jobs: [List<Text>], labels: [Text]) -> Bool {
   jobs.any(job => labels.all(label => job.has(label)))
 }
@@ -67,6 +79,13 @@ pub fn seating(guests: Int, seats: Int) -> Text {
     }
   }
 
+  text
+}
+
+// Five guests fit in the large room. The small one lacks a seat, but it takes a search to see that.
+pub fn crowded() -> Text {
+  var text = seating(5, 5) + "axis room: large, small\n"
+  for guest in 0..5 { text.add("forbid room=small g{guest}=s4\n") }
   text
 }
 

@@ -1,0 +1,94 @@
+// Chooses the jobs. Each pair that no job covers yet starts a new job, whose other axes are filled
+// greedily, with the choices that cover the most new pairs.
+import random { Rng }
+import ./coverage { Coverage }
+import ./matrix { Choice, Job, Matrix, Pair }
+import ./search { Draft, Outcome }
+
+// How many candidates are built for each job. More give shorter plans, with quickly falling
+// returns.
+const candidate_count = 20
+
+pub data Plan {
+  jobs: List<Job>,
+  abandoned: Set<Pair>,  // The search gave up on these, though a later job may have covered them.
+}
+
+pub type Refusal = no_job_possible | no_job_found
+
+// The same matrix always gives the same plan. `max_backtracks` limits each search for one job.
+pub fn plan(matrix: Matrix, max_backtracks: Size) -> Plan {
+  var coverage = Coverage.new(matrix.values.size), rng = random.new(1)
+
+  // Without this, a matrix that has no job would be searched again for each of its pairs.
+  match find_job(matrix, coverage, [], max_backtracks, edit rng) {
+    :found(_) => {}
+    :impossible(_) => fail Refusal.no_job_possible
+    :gave_up => fail Refusal.no_job_found
+  }
+
+  var abandoned = Set<Pair>()
+  for pair in widest_first(matrix) {
+    if coverage.covers(pair.first, pair.second) { continue }
+    match find_best_job(matrix, coverage, [pair.first, pair.second], max_backtracks, edit rng) {
+      :found(job) => coverage.add(job)
+      :impossible(_) => {}
+      :gave_up => abandoned.add(pair)
+    }
+  }
+
+  Plan { jobs: coverage.jobs, abandoned }
+}
+
+// The permitted pairs. Those of the widest axes come first, since they need the most jobs, and
+// narrower axes can be covered along the way.
+fn widest_first(matrix: Matrix) -> List<Pair> {
+  var pairs = matrix.permitted_pairs()
+  pairs.sort_by_int(pair => -(axis_width(matrix, pair.first) * axis_width(matrix, pair.second)))
+  pairs
+}
+
+fn axis_width(matrix: Matrix, choice: Choice) -> Int {
+  matrix.axes[matrix.axis_of(choice)].choices.size
+}
+
+// Builds several jobs that have the wanted choices, and keeps the one that covers the most.
+fn find_best_job(
+  matrix: Matrix,
+  coverage: Coverage,
+  wanted: [Choice],
+  max_backtracks: Size,
+  edit rng: Rng,
+) -> Outcome {
+  outcome = find_job(matrix, coverage, wanted, max_backtracks, edit rng)
+  :found(first) = outcome else return outcome
+  var best = first, best_gain = coverage.gain(first)
+  pairs_in_a_job = best.size * (best.size - 1) / 2
+  for _ in 1..candidate_count {
+    if best_gain == pairs_in_a_job { break }
+    :found(job) = find_job(matrix, coverage, wanted, max_backtracks, edit rng) else break
+    gain = coverage.gain(job)
+    if gain > best_gain { (best, best_gain) = (job, gain) }
+  }
+
+  :found(best)
+}
+
+fn find_job(
+  matrix: Matrix,
+  coverage: Coverage,
+  wanted: [Choice],
+  max_backtracks: Size,
+  edit rng: Rng,
+) -> Outcome {
+  search.complete(matrix, wanted, max_backtracks, edit rng, (draft, choice) => {
+    rank(coverage, draft, choice)
+  })
+}
+
+// The best choice has the lowest rank. It makes the most new pairs with the draft, or else it has
+// met the fewest choices so far.
+fn rank(coverage: Coverage, draft: Draft, choice: Choice) -> (Int, Int) {
+  new_pairs = draft.count(pick => pick is some(other) and not coverage.covers(choice, other))
+  (-new_pairs, coverage.met_count(choice))
+}
