@@ -32,14 +32,20 @@ fn read_matrix(file: cli.File) -> Matrix {
 
 fn make_plan(matrix: Matrix, options: Options) -> Plan {
   planner.plan(matrix, options.max_backtracks) catch refusal {
-    fail Failure.bad_matrix("{options.matrix.text()}: {explain(refusal)}")
+    fail Failure.bad_matrix(explain(refusal, matrix, options.matrix.text()))
   }
 }
 
-fn explain(refusal: Refusal) -> Text {
+fn explain(refusal: Refusal, matrix: Matrix, file: Str) -> Text {
+  advice = "try a larger --max-backtracks"
   match refusal {
-    :no_job_possible => "the forbidden pairs rule out every job"
-    :no_job_found => "the search for a first job gave up: try a larger --max-backtracks"
+    :no_job_possible => "{file}: the forbidden pairs rule out every job"
+    :no_job_found => "{file}: the search for a first job gave up: {advice}"
+    :required_job_impossible(line, culprits) => {
+      labels = culprits.map(choice => matrix.label(choice)).join(" and ")
+      "{file}:{line}: the forbidden pairs rule out every job with {labels}"
+    }
+    :required_job_not_found(line) => "{file}:{line}: the search for this job gave up: {advice}"
   }
 }
 

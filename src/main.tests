@@ -46,3 +46,19 @@ test "a matrix with no job is refused" with scenarios {
       == refusal(1, "m: the search for a first job gave up: try a larger --max-backtracks")
   })
 }
+
+test "a required job that can't be built is refused, with the choices to blame" with scenarios {
+  with_matrix("{small}axis db: pg, my\nrequire cc=msvc db=pg os=linux", () => {
+    expect run_command("m")
+      == refusal(1, "m:5: the forbidden pairs rule out every job with os=linux and cc=msvc")
+  })
+}
+
+test "a required job whose search gives up is refused" with scenarios {
+  with_matrix("require room=small\n{samples.crowded()}", () => {
+    expect run_command("m")
+      == refusal(1, "m:1: the forbidden pairs rule out every job with room=small")
+    expect run_command("m --max-backtracks 3")
+      == refusal(1, "m:1: the search for this job gave up: try a larger --max-backtracks")
+  })
+}

@@ -10,10 +10,16 @@ pub data Axis { name: Text, choices: List<Choice> }
 pub data Value { axis: Size, name: Text }
 pub data Pair { first: Choice, second: Choice }
 
+// A job that the user insists on, and the line that says so. It may leave some axes open.
+pub data Requirement { line: Int, choices: List<Choice> }
+
+pub fn Requirement.is_met_by(self, job: Job) -> Bool { @choices.all(choice => job.has(choice)) }
+
 pub type Matrix {
   pub readonly axes: List<Axis> = [],
   pub readonly values: List<Value> = [],          // by choice
   pub readonly forbidden: List<List<Bool>> = [],  // by two choices, in either order
+  pub readonly requirements: List<Requirement> = [],
 }
 
 pub fn Matrix.new() -> Matrix { Matrix {} }
@@ -38,6 +44,12 @@ pub fn Matrix.forbid(edit self, first: Choice, second: Choice) {
 
   @forbidden[first][second] = true
   @forbidden[second][first] = true
+}
+
+pub fn Matrix.add_requirement(edit self, take requirement: Requirement) {
+  require every choice in requirement.choices { choice < @values.size }
+
+  @requirements.push(requirement)
 }
 
 pub fn Matrix.axis_of(self, choice: Choice) -> Size { @values[choice].axis }

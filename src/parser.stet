@@ -1,6 +1,6 @@
 // Reads a matrix file. README.md describes the format.
 import unicode
-import ./matrix { Choice, Matrix }
+import ./matrix { Choice, Matrix, Requirement }
 
 pub data Mistake { line: Int, message: Text }
 
@@ -22,7 +22,8 @@ pub fn parse(text: Str) -> Matrix {
     match statement.keyword {
       "axis" => {}
       "forbid" => statement.read_forbid(edit matrix)
-      else => fail statement.mistake("a line begins with axis or forbid, not '{statement.keyword}'")
+      "require" => statement.read_require(edit matrix)
+      else => fail statement.mistake("expected axis, forbid or require, not '{statement.keyword}'")
     }
   }
 
@@ -98,6 +99,24 @@ fn Statement.read_forbid(self, edit matrix: Matrix) {
       matrix.forbid(first, second)
     }
   }
+}
+
+// require os=linux compiler=gcc
+fn Statement.read_require(self, edit matrix: Matrix) {
+  var choices = List<Choice>()
+  for word in @rest.words() {
+    [choice] = @read_choices(matrix, word)
+      else fail @mistake("a job has one value of each axis, not '{word}'")
+    axis = matrix.axis_of(choice)
+    if choices.any(other => matrix.axis_of(other) == axis) {
+      fail @mistake("the axis {matrix.axes[axis].name} is named twice")
+    }
+
+    choices.push(choice)
+  }
+
+  if choices.is_empty() { fail @mistake("expected 'require AXIS=VALUE ...'") }
+  matrix.add_requirement(Requirement { line: @line, choices })
 }
 
 // Reads one or more choices from one axis, as in os=linux,macos.

@@ -39,7 +39,7 @@ test "forbid takes several values, in either order, above or below the axes" {
 }
 
 test "a wrong axis line is refused" {
-  expect complaint("axes db: a") == "a line begins with axis or forbid, not 'axes'"
+  expect complaint("axes db: a") == "expected axis, forbid or require, not 'axes'"
   expect complaint("axis db") == "expected 'axis NAME: VALUE, VALUE'"
   expect complaint("axis os: bsd") == "the axis os is declared twice"
   expect complaint("axis db: a, a") == "db has a twice"
@@ -58,7 +58,19 @@ test "a wrong forbid line is refused" {
   expect complaint("forbid os=linux os=macos") == "a forbidden pair needs two different axes"
 }
 
-const every_kind_of_line = "{two_axes}forbid os=linux,macos cc=msvc # no\n"
+test "require keeps its line and its choices" {
+  expect parse("{two_axes}require cc=gcc os=macos\n\nrequire cc=msvc").requirements
+    == [Requirement { line: 3, choices: [3, 1] }, Requirement { line: 5, choices: [4] }]
+}
+
+test "a wrong require line is refused" {
+  expect complaint("require") == "expected 'require AXIS=VALUE ...'"
+  expect complaint("require os=bsd") == "os has no value 'bsd'"
+  expect complaint("require cc=gcc,msvc") == "a job has one value of each axis, not 'cc=gcc,msvc'"
+  expect complaint("require os=linux os=macos") == "the axis os is named twice"
+}
+
+const every_kind_of_line = "{two_axes}forbid os=linux,macos cc=msvc # no\nrequire os=linux cc=gcc\n"
 
 test "a damaged file is read or refused, and never crashes" (position: u16, inserted: Text) {
   at = Int(position) % every_kind_of_line.size

@@ -1,5 +1,5 @@
-// Chooses the jobs. Each pair that no job covers yet starts a new job, whose other axes are filled
-// greedily, with the choices that cover the most new pairs.
+// Chooses the jobs. Each requirement starts a job, and then so does each pair that isn't covered
+// yet. A job's other axes are filled greedily, with the choices that cover the most new pairs.
 import random { Rng }
 import ./coverage { Coverage }
 import ./matrix { Choice, Job, Matrix, Pair }
@@ -14,19 +14,52 @@ pub data Plan {
   abandoned: Set<Pair>,  // The search gave up on these, though a later job may have covered them.
 }
 
-pub type Refusal = no_job_possible | no_job_found
+pub type Refusal =
+  | no_job_possible
+  | no_job_found
+  | required_job_impossible(line: Int, culprits: List<Choice>)
+  | required_job_not_found(line: Int)
 
 // The same matrix always gives the same plan. `max_backtracks` limits each search for one job.
 pub fn plan(matrix: Matrix, max_backtracks: Size) -> Plan {
   var coverage = Coverage.new(matrix.values.size), rng = random.new(1)
+  add_required_jobs(matrix, edit coverage, max_backtracks, edit rng)
 
   // Without this, a matrix that has no job would be searched again for each of its pairs.
-  match find_job(matrix, coverage, [], max_backtracks, edit rng) {
-    :found(_) => {}
-    :impossible(_) => fail Refusal.no_job_possible
-    :gave_up => fail Refusal.no_job_found
+  if coverage.jobs.is_empty() {
+    match find_job(matrix, coverage, [], max_backtracks, edit rng) {
+      :found(_) => {}
+      :impossible(_) => fail Refusal.no_job_possible
+      :gave_up => fail Refusal.no_job_found
+    }
   }
 
+  abandoned = cover_pairs(matrix, edit coverage, max_backtracks, edit rng)
+  Plan { jobs: coverage.jobs, abandoned }
+}
+
+fn add_required_jobs(matrix: Matrix, edit coverage: Coverage, max_backtracks: Size, edit rng: Rng) {
+  // The fullest requirements come first, since their jobs may meet the looser ones too.
+  for requirement in matrix.requirements.sorted_by(each_one => -each_one.choices.size) {
+    if coverage.jobs.any(job => requirement.is_met_by(job)) { continue }
+    match find_best_job(matrix, coverage, requirement.choices, max_backtracks, edit rng) {
+      :found(job) => coverage.add(job)
+      :impossible(culprits) if culprits.is_empty() => fail Refusal.no_job_possible
+      :impossible(culprits) => {
+        fail Refusal.required_job_impossible(requirement.line, culprits.keys().sorted())
+      }
+      :gave_up => fail Refusal.required_job_not_found(requirement.line)
+    }
+  }
+}
+
+// Returns the pairs whose search gave up.
+fn cover_pairs(
+  matrix: Matrix,
+  edit coverage: Coverage,
+  max_backtracks: Size,
+  edit rng: Rng,
+) -> Set<Pair> {
   var abandoned = Set<Pair>()
   for pair in widest_first(matrix) {
     if coverage.covers(pair.first, pair.second) { continue }
@@ -37,7 +70,7 @@ pub fn plan(matrix: Matrix, max_backtracks: Size) -> Plan {
     }
   }
 
-  Plan { jobs: coverage.jobs, abandoned }
+  abandoned
 }
 
 // The permitted pairs. Those of the widest axes come first, since they need the most jobs, and

@@ -6,15 +6,18 @@ fn jobs_for(text: Str) -> List<List<Text>> {
   plan(matrix, 1000).jobs.map(job => job.map(choice => matrix.label(choice)))
 }
 
-test "every job is possible, and every pair that a job could hold is covered" (sample: Sample) {
-  possible = sample.possible_jobs()
-  if possible.is_empty() {
-    expect jobs_for(sample.file()) fails :no_job_possible
+test "the jobs are possible, and hold every requirement and every pair that can be" (
+  sample: Sample,
+) {
+  if not sample.has_plan() {
+    expect jobs_for(sample.file()) fails :no_job_possible | :required_job_impossible(_, _)
     return
   }
 
+  possible = sample.possible_jobs()
   jobs = jobs_for(sample.file())
   expect jobs.all(job => possible.has(job))
+  expect sample.required().all(labels => any_has_all(jobs, labels))
   for pair in sample.permitted_pairs() {
     expect any_has_all(jobs, pair) == any_has_all(possible, pair)
   }
@@ -34,4 +37,17 @@ test "a pair whose search gave up is noted, and the others are still covered" {
   expect hurried.abandoned.all(pair => matrix.label(pair.second) == "room=small")
   expect hurried.jobs.size >= 20
   expect plan(matrix, 1000).abandoned.is_empty()
+}
+
+test "requirements that one job can meet share it" {
+  full = "require a0=v1 a1=v2 a2=v0\n"
+  jobs = jobs_for("{samples.uniform(3, 3)}require a1=v2\n{full}{full}")
+  expect jobs[0] == ["a0=v1", "a1=v2", "a2=v0"]
+  expect jobs == jobs_for("{samples.uniform(3, 3)}{full}")
+}
+
+test "a matrix with no job is blamed on no requirement" {
+  expect jobs_for(
+    "{samples.uniform(2, 1)}axis b: x\nforbid a0=v0 a1=v0\nrequire b=x"
+  ) fails :no_job_possible
 }

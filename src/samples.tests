@@ -4,8 +4,11 @@
 type Few = Int where 0 <= it <= 59
 type Shape = List<Few> where 2 <= it.size <= 5
 
+// a value for each axis, or none to leave it open
+type Demands = List<[Few?; 5]> where it.size <= 3
+
 // The numbers are taken modulo the number of axes or values, so that any of them will do.
-pub data Sample { shape: Shape, bans: List<((Few, Few), (Few, Few))> }
+pub data Sample { shape: Shape, bans: List<((Few, Few), (Few, Few))>, demands: Demands }
 
 // The labels on each axis.
 pub fn Sample.axes(self) -> List<List<Text>> {
@@ -27,6 +30,19 @@ fn Sample.forbidden(self) -> List<(Text, Text)> {
     .filter(((first, second)) => first[..2] != second[..2])
 }
 
+pub fn Sample.required(self) -> List<List<Text>> {
+  @demands
+    .map(values => {
+      var labels = List<Text>()
+      for axis in 0..@shape.size {
+        if values[axis] is some(value) { labels.push(@label((axis, value))) }
+      }
+
+      labels
+    })
+    .filter(labels => not labels.is_empty())
+}
+
 // The sample as a matrix file.
 pub fn Sample.file(self) -> Text {
   var text = ""
@@ -35,6 +51,7 @@ pub fn Sample.file(self) -> Text {
   }
 
   for (first, second) in @forbidden() { text.add("forbid {first} {second}\n") }
+  for labels in @required() { text.add("require {labels.join(" ")}\n") }
   text
 }
 
@@ -50,6 +67,11 @@ pub fn Sample.possible_jobs(self) -> List<List<Text>> {
   }
 
   jobs.filter(job => not @has_forbidden_pair(job))
+}
+
+pub fn Sample.has_plan(self) -> Bool {
+  possible = @possible_jobs()
+  not possible.is_empty() and @required().all(labels => any_has_all(possible, labels))
 }
 
 pub fn Sample.permitted_pairs(self) -> List<List<Text>> {
