@@ -26,6 +26,12 @@ pub fn Coverage.gain(self, job: Job) -> Int {
   gain
 }
 
+// Whether the job at this position has a pair that no other job has.
+pub fn Coverage.has_own_pair(self, at: Size) -> Bool {
+  job = @jobs[at]
+  job.any(first => job.any(second => first != second and @counts[first][second] == 1))
+}
+
 pub fn Coverage.add(edit self, take job: Job) {
   for first in job {
     for second in job {
@@ -35,4 +41,14 @@ pub fn Coverage.add(edit self, take job: Job) {
   }
 
   @jobs.push(job)
+}
+
+pub fn Coverage.remove(edit self, at: Size) {
+  job = @jobs.remove(at)
+  for first in job {
+    for second in job {
+      @counts[first][second] -= 1
+      if @counts[first][second] == 0 { @met_counts[first] -= 1 }
+    }
+  }
 }

@@ -3,6 +3,7 @@
 import random { Rng }
 import ./coverage { Coverage }
 import ./matrix { Choice, Job, Matrix, Pair }
+import ./pruning
 import ./search { Draft, Outcome }
 
 // How many candidates are built for each job. More give shorter plans, with quickly falling
@@ -35,6 +36,7 @@ pub fn plan(matrix: Matrix, max_backtracks: Size) -> Plan {
   }
 
   abandoned = cover_pairs(matrix, edit coverage, max_backtracks, edit rng)
+  pruning.prune(matrix, edit coverage)
   Plan { jobs: coverage.jobs, abandoned }
 }
 

@@ -23,6 +23,16 @@ test "the jobs are possible, and hold every requirement and every pair that can 
   }
 }
 
+test "removing any job would lose a pair or a requirement" (sample: Sample) {
+  if not sample.has_plan() { return }
+  jobs = jobs_for(sample.file())
+  goals = sample.permitted_pairs() + sample.required()
+  for at in 0..jobs.size {
+    others = jobs[..at] + jobs[at + 1..]
+    expect goals.any(goal => any_has_all(jobs, goal) and not any_has_all(others, goal))
+  }
+}
+
 // The shortest known plans for these have 9, 15 and 10 jobs.
 test "plans are short" {
   expect jobs_for(samples.uniform(4, 3)).size == 9
