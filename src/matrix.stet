@@ -6,8 +6,11 @@ pub type Choice = Size
 // A choice for each axis, in the axes' order.
 pub type Job = List<Choice>
 
+// Wide enough that no sum of running times can overflow.
+pub type Seconds = i128 where it >= 0
+
 pub data Axis { name: Text, choices: List<Choice> }
-pub data Value { axis: Size, name: Text }
+pub data Value { axis: Size, name: Text, extra_seconds: Size = 0 }
 pub data Pair { first: Choice, second: Choice }
 
 // A job that the user insists on, and the line that says so. It may leave some axes open.
@@ -20,6 +23,7 @@ pub type Matrix {
   pub readonly values: List<Value> = [],          // by choice
   pub readonly forbidden: List<List<Bool>> = [],  // by two choices, in either order
   pub readonly requirements: List<Requirement> = [],
+  pub base_seconds: Size = 0,  // what every job takes, before its choices add their extra time
 }
 
 pub fn Matrix.new() -> Matrix { Matrix {} }
@@ -50,6 +54,14 @@ pub fn Matrix.add_requirement(edit self, take requirement: Requirement) {
   require every choice in requirement.choices { choice < @values.size }
 
   @requirements.push(requirement)
+}
+
+pub fn Matrix.set_extra_seconds(edit self, choice: Choice, seconds: Size) {
+  @values[choice].extra_seconds = seconds
+}
+
+pub fn Matrix.job_seconds(self, job: Job) -> Seconds {
+  job.sum(choice => i128(@values[choice].extra_seconds)) + @base_seconds
 }
 
 pub fn Matrix.axis_of(self, choice: Choice) -> Size { @values[choice].axis }

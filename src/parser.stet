@@ -1,4 +1,5 @@
 // Reads a matrix file. README.md describes the format.
+import time
 import unicode
 import ./matrix { Choice, Matrix, Requirement }
 
@@ -18,12 +19,16 @@ pub fn parse(text: Str) -> Matrix {
     if statement.keyword == "axis" { statement.read_axis(edit matrix) }
   }
 
+  var timed = Set<Choice?>()
   for statement in statements {
     match statement.keyword {
       "axis" => {}
       "forbid" => statement.read_forbid(edit matrix)
       "require" => statement.read_require(edit matrix)
-      else => fail statement.mistake("expected axis, forbid or require, not '{statement.keyword}'")
+      "time" => statement.read_time(edit matrix, edit timed)
+      else => {
+        fail statement.mistake("expected axis, forbid, require or time, not '{statement.keyword}'")
+      }
     }
   }
 
@@ -117,6 +122,34 @@ fn Statement.read_require(self, edit matrix: Matrix) {
 
   if choices.is_empty() { fail @mistake("expected 'require AXIS=VALUE ...'") }
   matrix.add_requirement(Requirement { line: @line, choices })
+}
+
+// `time 5m` is for every job, and `time os=macos,windows 10m` is added for those choices.
+// `timed` has the choices that earlier lines gave a time, and none if they gave one for every job.
+fn Statement.read_time(self, edit matrix: Matrix, edit timed: Set<Choice?>) {
+  match @rest.words().list() {
+    [length] => {
+      matrix.base_seconds = @read_seconds(length)
+      if not timed.add(none) { fail @mistake("the time for every job is given twice") }
+    }
+    [word, length] => for choice in @read_choices(matrix, word) {
+      matrix.set_extra_seconds(choice, @read_seconds(length))
+      if not timed.add(choice) {
+        fail @mistake("{matrix.label(choice)} is given a time twice")
+      }
+    }
+    else => fail @mistake("expected 'time LENGTH' or 'time AXIS=VALUE LENGTH'")
+  }
+}
+
+fn Statement.read_seconds(self, word: Str) -> Size {
+  if time.parse_duration(word) is some(length)
+      and length >= 0s
+      and length == length.round_down(1s) {
+    return Size(length.seconds())
+  }
+
+  fail @mistake("expected a time in whole seconds, such as 90s, 5m or 1h30m, not '{word}'")
 }
 
 // Reads one or more choices from one axis, as in os=linux,macos.

@@ -39,7 +39,7 @@ test "forbid takes several values, in either order, above or below the axes" {
 }
 
 test "a wrong axis line is refused" {
-  expect complaint("axes db: a") == "expected axis, forbid or require, not 'axes'"
+  expect complaint("axes db: a") == "expected axis, forbid, require or time, not 'axes'"
   expect complaint("axis db") == "expected 'axis NAME: VALUE, VALUE'"
   expect complaint("axis os: bsd") == "the axis os is declared twice"
   expect complaint("axis db: a, a") == "db has a twice"
@@ -70,7 +70,29 @@ test "a wrong require line is refused" {
   expect complaint("require os=linux os=macos") == "the axis os is named twice"
 }
 
-const every_kind_of_line = "{two_axes}forbid os=linux,macos cc=msvc # no\nrequire os=linux cc=gcc\n"
+test "a job takes the time for every job, plus that of each of its choices" {
+  matrix = parse("{two_axes}time 90s\ntime os=macos,windows 1h30m\ntime cc=msvc 0.5m")
+  expect matrix.job_seconds([0, 3]) == 90
+  expect matrix.job_seconds([1, 3]) == 90 + 5400
+  expect matrix.job_seconds([2, 4]) == 90 + 5400 + 30
+  expect parse(two_axes).job_seconds([0, 3]) == 0
+}
+
+test "a wrong time line is refused" {
+  expect complaint(each("time", "time os=linux cc=gcc 5m"))
+    == "expected 'time LENGTH' or 'time AXIS=VALUE LENGTH'"
+  length = each("5", "-5m", "1.5s", "soon", "os=linux", "99999999999999999999h")
+  expect complaint("time {length}")
+    == "expected a time in whole seconds, such as 90s, 5m or 1h30m, not '{length}'"
+  expect complaint("time os=linux,linux 0s") == "os=linux is given a time twice"
+  expect parse("time 0s\ntime 1m") fails Mistake {
+    line: 2,
+    message: "the time for every job is given twice",
+  }
+}
+
+const every_kind_of_line =
+  "{two_axes}forbid os=linux,macos cc=msvc # no\nrequire os=linux cc=gcc\ntime cc=gcc 1h5m\n"
 
 test "a damaged file is read or refused, and never crashes" (position: u16, inserted: Text) {
   at = Int(position) % every_kind_of_line.size

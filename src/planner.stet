@@ -87,7 +87,8 @@ fn axis_width(matrix: Matrix, choice: Choice) -> Int {
   matrix.axes[matrix.axis_of(choice)].choices.size
 }
 
-// Builds several jobs that have the wanted choices, and keeps the one that covers the most.
+// Builds several jobs that have the wanted choices, and keeps the one that covers the most. Of
+// those that cover as much, it keeps the quickest.
 fn find_best_job(
   matrix: Matrix,
   coverage: Coverage,
@@ -103,7 +104,8 @@ fn find_best_job(
     if best_gain == pairs_in_a_job { break }
     :found(job) = find_job(matrix, coverage, wanted, max_backtracks, edit rng) else break
     gain = coverage.gain(job)
-    if gain > best_gain { (best, best_gain) = (job, gain) }
+    is_quicker = matrix.job_seconds(job) < matrix.job_seconds(best)
+    if gain > best_gain or (gain == best_gain and is_quicker) { (best, best_gain) = (job, gain) }
   }
 
   :found(best)
@@ -117,13 +119,13 @@ fn find_job(
   edit rng: Rng,
 ) -> Outcome {
   search.complete(matrix, wanted, max_backtracks, edit rng, (draft, choice) => {
-    rank(coverage, draft, choice)
+    rank(matrix, coverage, draft, choice)
   })
 }
 
 // The best choice has the lowest rank. It makes the most new pairs with the draft, or else it has
-// met the fewest choices so far.
-fn rank(coverage: Coverage, draft: Draft, choice: Choice) -> (Int, Int) {
+// met the fewest choices so far, or else it's the quickest.
+fn rank(matrix: Matrix, coverage: Coverage, draft: Draft, choice: Choice) -> (Int, Int, Int) {
   new_pairs = draft.count(pick => pick is some(other) and not coverage.covers(choice, other))
-  (-new_pairs, coverage.met_count(choice))
+  (-new_pairs, coverage.met_count(choice), matrix.values[choice].extra_seconds)
 }

@@ -61,3 +61,11 @@ test "a matrix with no job is blamed on no requirement" {
     "{samples.uniform(2, 1)}axis b: x\nforbid a0=v0 a1=v0\nrequire b=x"
   ) fails :no_job_possible
 }
+
+// New pairs come before time, so the slow choice gets more than the 5 jobs that it has to have.
+test "where two choices cover as much, the quicker is taken" {
+  slow = each("checks=on", "checks=off")
+  jobs = jobs_for("{samples.uniform(2, 5)}axis checks: on, off\ntime {slow} 1h")
+  expect jobs.size == 25
+  expect jobs.count(job => job.has(slow)) == 8
+}
