@@ -2,20 +2,23 @@
 import cli
 import io
 import system
+import ./groups { MachineCount }
 import ./matrix { Matrix }
 import ./parser
 import ./planner { Plan, Refusal }
+import ./report { Report }
 
 // Builds a short list of jobs in which every permitted pair of choices meets.
 data Options {
   matrix: cli.File,
+  machines: MachineCount = 1,     // share the jobs among N groups
   max_backtracks: Size = 10_000,  // give up the search for one job after N dead ends
 }
 
-Options is cli.Cli { matrix as "MATRIX" }
+Options is cli.Cli { matrix as "MATRIX", machines as "-m --machines" }
 
 // The ways that a run can fail. Each holds the message for the user.
-type Failure = bad_matrix(Text) | read_failed(Text)
+type Failure = bad_matrix(Text) | read_failed(Text) | write_failed(Text)
 
 fn read_matrix(file: cli.File) -> Matrix {
   text = io.read_text(file.path()) catch e { fail Failure.read_failed(e.unquoted()) }
@@ -52,12 +55,13 @@ fn explain(refusal: Refusal, matrix: Matrix, file: Str) -> Text {
 fn run(options: Options) {
   matrix = read_matrix(options.matrix)
   plan = make_plan(matrix, options)
-  for job in plan.jobs {
-    Console.print(job.map(choice => matrix.label(choice)).join(" "))
+  report = Report.new(matrix, plan, options.machines)
+  io.with_stdout(add => add(report.summary())) catch e {
+    fail Failure.write_failed("the summary is incomplete: {e.unquoted()}")
   }
 }
 
-fn report(exit_code: u8, message: Str) -> u8 {
+fn complain(exit_code: u8, message: Str) -> u8 {
   io.report(exit_code, "lean-matrix: {system.unquoted_line(message)}")
 }
 
@@ -65,8 +69,9 @@ fn main() -> u8 {
   options = cli.read<Options>("lean-matrix") catch e { return cli.report(e) }
   run(options) catch failure {
     return match failure {
-      :bad_matrix(message) => report(1, message)
-      :read_failed(message) => report(2, message)
+      :bad_matrix(message) => complain(1, message)
+      :read_failed(message) => complain(2, message)
+      :write_failed(message) => complain(3, message)
     }
   }
 

@@ -13,10 +13,40 @@ fn refusal(exit_code: Int, message: Str) -> CommandResult {
   CommandResult { exit_code, stderr: "lean-matrix: {message}\n" }
 }
 
-test "the jobs are printed" with scenarios {
-  with_matrix(small, () => {
-    expect run_command("m")
-      == CommandResult { stdout: "os=linux cc=gcc\nos=windows cc=gcc\nos=windows cc=msvc\n" }
+// Only four jobs are possible, and none has both msvc and musl.
+const timed = """
+  axis os: linux, windows
+  axis cc: gcc, msvc
+  axis libc: musl, native
+  forbid os=linux cc=msvc
+  forbid os=windows libc=musl
+  require os=windows cc=msvc
+  time 5m
+  time os=windows 1h
+  time libc=musl 30s
+  """
+
+const timed_summary = """
+  job      group   time  os       cc    libc
+  job-001      1   1h5m  windows  msvc  native  (required)
+  job-002      1  5m30s  linux    gcc   musl
+  job-003      2     5m  linux    gcc   native
+  job-004      2   1h5m  windows  gcc   native
+
+  group  jobs      time
+  1         2  1h10m30s
+  2         2     1h10m
+
+  couldn't place:
+  cc=msvc  libc=musl  every job with both has a forbidden pair
+
+  4 jobs cover 9 of 10 permitted pairs.
+
+  """
+
+test "the summary shows the jobs, the groups and the unplaced pairs" with scenarios {
+  with_matrix(timed, () => {
+    expect run_command("m --machines 2") == CommandResult { stdout: timed_summary }
   })
 }
 
@@ -35,7 +65,7 @@ test "fewer than two axes are refused" with scenarios {
 test "a missing file or a wrong command line exits with 2" with scenarios {
   with_matrix(small, () => {
     expect run_command("x") == refusal(2, "x: no such file or folder")
-    expect run_command("").exit_code == 2
+    expect run_command(each("", "m -m 0", "m -m 10001", "m --max-backtracks -1")).exit_code == 2
   })
 }
 
