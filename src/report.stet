@@ -1,4 +1,6 @@
-// Puts a finished plan into words.
+// Turns a finished plan into a summary for people and files for programs.
+import csv
+import json { Json }
 import unicode { Align }
 import ./groups { Group, MachineCount }
 import ./matrix { Job, Matrix, Seconds }
@@ -9,6 +11,15 @@ pub type Report { matrix: Matrix, entries: List<Entry>, groups: List<Group>, row
 
 // A job, and all that's said about it. Groups are numbered from 1.
 data Entry { name: Text, job: Job, is_required: Bool = false, group: Int = 0, seconds: Seconds }
+
+pub data File { name: Text, contents: Text }
+
+data JobFile { name: Text, required: Bool, group: Int, seconds: Int, choices: Map<Text, Text> }
+
+JobFile is Json
+
+pub const coverage_file = "coverage.csv"
+pub const coverage_header = "first,second,status,jobs\n"
 
 pub fn Report.new(take matrix: Matrix, plan: Plan, machines: MachineCount) -> Report {
   var entries = List.filled_by(plan.jobs.size, at => {
@@ -87,4 +98,52 @@ fn format_time(seconds: Seconds) -> Text {
   if seconds % 3600 >= 60 { text.add("{seconds % 3600 / 60}m") }
   if seconds % 60 > 0 or seconds == 0 { text.add("{seconds % 60}s") }
   text
+}
+
+// The files of the output folder, named by their paths inside it.
+pub fn Report.files(self) -> List<File> {
+  var files: List<File> = [File { name: coverage_file, contents: @coverage_csv() }]
+  for entry in @entries {
+    files.push(File { name: "jobs/{entry.name}.json", contents: @job_json(entry) })
+  }
+
+  for index, group in @groups {
+    contents = group.jobs.sorted().map(at => "{@entries[at].name}\n").join("")
+    files.push(File { name: "groups/group-{index + 1}.txt", contents })
+  }
+
+  files
+}
+
+fn Report.job_json(self, entry: Entry) -> Text {
+  var choices = Map<Text, Text>()
+  for axis, choice in entry.job {
+    choices[@matrix.axes[axis].name] = @matrix.values[choice].name
+  }
+
+  file = JobFile {
+    name: entry.name,
+    required: entry.is_required,
+    group: entry.group,
+    seconds: Int(entry.seconds),
+    choices,
+  }
+
+  "{json.pretty(json.encode(file))}\n"
+}
+
+// A choice's cell begins with its axis's name, so a spreadsheet won't run it or turn 3.10 into 3.1.
+fn Report.coverage_csv(self) -> Text {
+  var writer = csv.Writer.for_programs(',', line_ending: :lf)
+  for row in @rows {
+    (status, jobs) = match row.placement {
+      :covered(jobs) => ("covered", jobs.map(at => @entries[at].name).join(" "))
+      :impossible => ("impossible", "")
+      :gave_up => ("gave-up", "")
+    }
+
+    writer.write_row([@matrix.label(row.pair.first), @matrix.label(row.pair.second), status, jobs])
+  }
+
+  coverage_header + writer.take_text()
 }
