@@ -1,21 +1,27 @@
-// lean-matrix MATRIX
+// lean-matrix MATRIX OUT
 import cli
+import error
 import io
 import system
 import ./groups { MachineCount }
 import ./matrix { Matrix }
+import ./output
 import ./parser
 import ./planner { Plan, Refusal }
 import ./report { Report }
 
-// Builds a short list of jobs in which every permitted pair of choices meets.
+// Builds a short list of jobs in which every permitted pair of choices meets, and writes it to
+// the folder OUT, in place of any earlier plan.
 data Options {
   matrix: cli.File,
+  out: cli.File,
   machines: MachineCount = 1,     // share the jobs among N groups
   max_backtracks: Size = 10_000,  // give up the search for one job after N dead ends
 }
 
-Options is cli.Cli { matrix as "MATRIX", machines as "-m --machines" }
+Options is cli.Cli {
+  matrix as "MATRIX", out as "OUT", machines as "-m --machines"
+}
 
 // The ways that a run can fail. Each holds the message for the user.
 type Failure = bad_matrix(Text) | read_failed(Text) | write_failed(Text)
@@ -52,10 +58,23 @@ fn explain(refusal: Refusal, matrix: Matrix, file: Str) -> Text {
   }
 }
 
+fn save_plan(report: Report, out: cli.File) {
+  output.save(out.path(), report.files()) catch e {
+    fail Failure.write_failed(match e {
+      output.ForeignEntry(entry) => {
+        "{out.text()} wasn't replaced, because it holds {entry.name}, which isn't part of a plan"
+      }
+      io.Error(reason) => reason.unquoted()
+      error.Error(reason) => "{reason}"
+    })
+  }
+}
+
 fn run(options: Options) {
   matrix = read_matrix(options.matrix)
   plan = make_plan(matrix, options)
   report = Report.new(matrix, plan, options.machines)
+  save_plan(report, options.out)
   io.with_stdout(add => add(report.summary())) catch e {
     fail Failure.write_failed("the summary is incomplete: {e.unquoted()}")
   }

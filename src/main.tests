@@ -1,5 +1,7 @@
 // These tests run the real main on a simulated machine.
-import server/scenarios { CommandResult, run_command }
+import server/scenarios {
+  CommandResult, check_all_or_nothing, check_concurrent, read_file, run_command, write_file,
+}
 import ./samples
 
 const small = "axis os: linux, windows\naxis cc: gcc, msvc\nforbid os=linux cc=msvc\n"
@@ -46,49 +48,126 @@ const timed_summary = """
 
 test "the summary shows the jobs, the groups and the unplaced pairs" with scenarios {
   with_matrix(timed, () => {
-    expect run_command("m --machines 2") == CommandResult { stdout: timed_summary }
+    expect run_command("m out --machines 2") == CommandResult { stdout: timed_summary }
   })
 }
 
 test "a mistake is reported with its line" with scenarios {
   with_matrix("{small}forbid os=bsd cc=gcc", () => {
-    expect run_command("m") == refusal(1, "m:4: os has no value 'bsd'")
+    expect run_command("m out") == refusal(1, "m:4: os has no value 'bsd'")
   })
 }
 
 test "fewer than two axes are refused" with scenarios {
   with_matrix(each("", "axis os: linux, windows"), () => {
-    expect run_command("m") == refusal(1, "m: it takes at least two axes to make a pair")
+    expect run_command("m out") == refusal(1, "m: it takes at least two axes to make a pair")
   })
 }
 
 test "a missing file or a wrong command line exits with 2" with scenarios {
   with_matrix(small, () => {
-    expect run_command("x") == refusal(2, "x: no such file or folder")
-    expect run_command(each("", "m -m 0", "m -m 10001", "m --max-backtracks -1")).exit_code == 2
+    expect run_command("x out") == refusal(2, "x: no such file or folder")
+    expect run_command(
+      each("", "m", "m out -m 0", "m out -m 10001", "m out --max-backtracks -1")
+    ).exit_code == 2
   })
 }
 
 test "a matrix with no job is refused" with scenarios {
   with_matrix(samples.seating(4, 3), () => {
-    expect run_command("m") == refusal(1, "m: the forbidden pairs rule out every job")
-    expect run_command("m --max-backtracks 1")
+    expect run_command("m out") == refusal(1, "m: the forbidden pairs rule out every job")
+    expect run_command("m out --max-backtracks 1")
       == refusal(1, "m: the search for a first job gave up: try a larger --max-backtracks")
   })
 }
 
 test "a required job that can't be built is refused, with the choices to blame" with scenarios {
   with_matrix("{small}axis db: pg, my\nrequire cc=msvc db=pg os=linux", () => {
-    expect run_command("m")
+    expect run_command("m out")
       == refusal(1, "m:5: the forbidden pairs rule out every job with os=linux and cc=msvc")
   })
 }
 
 test "a required job whose search gives up is refused" with scenarios {
   with_matrix("require room=small\n{samples.crowded()}", () => {
-    expect run_command("m")
+    expect run_command("m out")
       == refusal(1, "m:1: the forbidden pairs rule out every job with room=small")
-    expect run_command("m --max-backtracks 3")
+    expect run_command("m out --max-backtracks 3")
       == refusal(1, "m:1: the search for this job gave up: try a larger --max-backtracks")
+  })
+}
+
+test "the plan is written to the folder" with scenarios {
+  with_matrix(timed, () => {
+    expect run_command("m out -m 2").exit_code == 0
+    expect read_file("out/groups/group-2.txt") == "job-003\njob-004\n"
+    expect read_file("out/jobs/job-001.json") is some(job) and job.contains(`"cc": "msvc"`)
+    expect read_file("out/coverage.csv") is some(table)
+      and table.starts_with("first,second,status,jobs\nos=linux,cc=gcc,covered,job-002 job-003\n")
+  })
+}
+
+test "a shorter plan leaves nothing of the one before" with scenarios {
+  with_matrix(timed, () => {
+    expect run_command("m out -m 2").exit_code == 0
+    write_file("m", small)
+    expect run_command("m out").exit_code == 0
+    expect read_file("out/groups/group-1.txt") == "job-001\njob-002\njob-003\n"
+    expect read_file("out/groups/group-2.txt") is none
+    expect read_file("out/jobs/job-004.json") is none
+  })
+}
+
+test "a refused matrix leaves the earlier plan" with scenarios {
+  with_matrix(small, () => {
+    expect run_command("m out").exit_code == 0
+    table = read_file("out/coverage.csv")
+    write_file("m", "{small}require os=linux cc=msvc")
+    expect run_command("m out").exit_code == 1
+    expect read_file("out/coverage.csv") == table
+  })
+}
+
+fn not_replaced(name: Str) -> CommandResult {
+  refusal(3, "out wasn't replaced, because it holds {name}, which isn't part of a plan")
+}
+
+test "a file that was added to a plan isn't lost" with scenarios {
+  name = each("notes.txt", ".keep", "jobs/job-mine.json", "jobs/job-001.json.bak", "groups/g-1.txt")
+  with_matrix(small, () => {
+    expect run_command("m out").exit_code == 0
+    write_file("out/{name}", "mine")
+    expect run_command("m out") == not_replaced(name)
+    expect read_file("out/{name}") == "mine"
+  })
+}
+
+test "someone else's files with a plan's names aren't lost" with scenarios {
+  (name, blamed) = each(("coverage.csv", "coverage.csv"), ("jobs/job-1.json", "jobs"))
+  with_matrix(small, () => {
+    write_file("out/{name}", "file,lines,branches,functions\n")
+    expect run_command("m out") == not_replaced(blamed)
+    expect read_file("out/{name}") == "file,lines,branches,functions\n"
+  })
+}
+
+test "the matrix can't be overwritten" with scenarios {
+  with_matrix(small, () => {
+    expect run_command(each("m m", "m .")).exit_code == 3
+    expect read_file("m") == small
+  })
+}
+
+test "whatever fails, the folder has the old plan or the new one" with scenarios {
+  with_matrix(small, () => {
+    if each(false, true) { expect run_command("m out -m 2").exit_code == 0 }
+    check_all_or_nothing("m out")
+  })
+}
+
+test "two runs at once act as if one ran after the other" with scenarios {
+  with_matrix(small, () => {
+    if each(false, true) { expect run_command("m out -m 3").exit_code == 0 }
+    check_concurrent("m out", "m out -m 2", busy: ["busy"])
   })
 }

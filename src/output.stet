@@ -1,0 +1,71 @@
+// Writes the output folder. It's replaced in one step, so that no job of an earlier plan is left
+// behind, and a run that's cut short leaves the earlier plan whole.
+import file_trees
+import io
+import system
+import ./report { File, coverage_file, coverage_header }
+
+// The folder has something that this program didn't write.
+pub data ForeignEntry { name: Text }
+
+pub fn save(folder: Path, files: [File]) {
+  // A folder is only replaced once it has been checked, and no other call changes a file.
+  claim before file_trees.save_tree_with(target, _, _) { check_replaceable(target) returned _ }
+  claim never uses files except [
+    files.read,
+    file_trees.save_tree_with,
+    file_trees.TreeWriter.add_file,
+  ]
+
+  check_replaceable(folder)
+  options = system.TreeOptions {
+    max_total_bytes: Size.largest(),
+    max_entries: Size.largest(),
+    mode: 0o666,
+    replace_target: true,
+  }
+
+  file_trees.save_tree_with(folder, options, tree => {
+    for file in files { tree.add_file(file.name, fill: add => add(file.contents)) }
+  })
+}
+
+// Fails unless the folder is missing, is empty or has nothing but an earlier plan.
+fn check_replaceable(folder: Path) {
+  if not io.exists(folder) { return }
+  entries = io.walk(folder, name => is_plan_folder(name))
+  for entry in entries {
+    is_ours = match entry.stat.kind {
+      :folder => is_plan_folder(entry.name)
+      :file => is_plan_file(entry.name)
+      else => false
+    }
+
+    if not is_ours { fail ForeignEntry { name: entry.name } }
+  }
+
+  // Anyone might use these names, so it's the table's first line that shows whose they are.
+  if entries.first() is some(entry) and not has_coverage_table(folder) {
+    fail ForeignEntry { name: entry.name }
+  }
+}
+
+fn has_coverage_table(folder: Path) -> Bool {
+  table = io.open("{folder}/{coverage_file}") catch io.Error { reason: :missing, .. } {
+    return false
+  }
+
+  table.read_exact(0, coverage_header.size) is some(start) and start == coverage_header.bytes
+}
+
+fn is_plan_folder(name: Str) -> Bool { name is "jobs" | "groups" }
+
+fn is_plan_file(name: Str) -> Bool {
+  name == coverage_file
+    or is_numbered(name, "jobs/job-", ".json")
+    or is_numbered(name, "groups/group-", ".txt")
+}
+
+fn is_numbered(name: Str, prefix: Str, suffix: Str) -> Bool {
+  name.strip_prefix(prefix)?.strip_suffix(suffix)?.to_u64() is not none
+}
