@@ -153,8 +153,18 @@ test "someone else's files with a plan's names aren't lost" with scenarios {
 
 test "the matrix can't be overwritten" with scenarios {
   with_matrix(small, () => {
-    expect run_command(each("m m", "m .")).exit_code == 3
-    expect read_file("m") == small
+    expect run_command("m out").exit_code == 0
+    write_file("out/groups/group-9.txt", small)
+    (file, out) = each(("m", "m"), ("m", "."), ("out/groups/group-9.txt", "out"))
+    expect run_command("{file} {out}")
+      == refusal(3, "{out} wasn't replaced, because the matrix is there")
+    expect read_file(file) == small
+  })
+}
+
+test "a folder that can't be made is named" with scenarios {
+  with_matrix(small, () => {
+    expect run_command("m no/out") == refusal(3, "no/out: no such file or folder")
   })
 }
 
