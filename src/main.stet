@@ -58,21 +58,13 @@ fn explain(refusal: Refusal, matrix: Matrix, file: Str) -> Text {
   }
 }
 
-fn save_plan(report: Report, options: Options) {
-  out = options.out
-  is_matrix_inside = io.is_within(options.matrix.path(), out.path()) catch e {
-    fail Failure.write_failed(e.unquoted())
-  }
-
-  if is_matrix_inside {
-    fail Failure.write_failed("{out.text()} wasn't replaced, because the matrix is there")
-  }
-
-  output.save(out.path(), report.files()) catch e {
+fn save_plan(report: Report, out: cli.File, matrix_file: cli.File) {
+  output.save(out.path(), report.files(), matrix_file.path()) catch e {
     fail Failure.write_failed(match e {
       output.ForeignEntry(entry) => {
         "{out.text()} wasn't replaced, because it holds {entry.name}, which isn't part of a plan"
       }
+      output.HoldsMatrix(_) => "{out.text()} wasn't replaced, because the matrix is there"
       io.Error(reason) => reason.unquoted()
       error.Error(reason) => "{out.text()}: {reason}"
     })
@@ -83,7 +75,7 @@ fn run(options: Options) {
   matrix = read_matrix(options.matrix)
   plan = make_plan(matrix, options)
   report = Report.new(matrix, plan, options.machines)
-  save_plan(report, options)
+  save_plan(report, options.out, options.matrix)
   io.with_stdout(add => add(report.summary())) catch e {
     fail Failure.write_failed("the summary is incomplete: {e.unquoted()}")
   }

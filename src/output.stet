@@ -8,7 +8,9 @@ import ./report { File, coverage_file, coverage_header }
 // The folder has something that this program didn't write.
 pub data ForeignEntry { name: Text }
 
-pub fn save(folder: Path, files: [File]) {
+pub data HoldsMatrix {}
+
+pub fn save(folder: Path, files: [File], matrix_file: Path) {
   // A folder is only replaced once it has been checked, and no other call changes a file.
   claim before file_trees.save_tree_with(target, _, _) { check_replaceable(target) returned _ }
   claim never uses files except [
@@ -17,6 +19,7 @@ pub fn save(folder: Path, files: [File]) {
     file_trees.TreeWriter.add_file,
   ]
 
+  if holds_file(folder, matrix_file) { fail HoldsMatrix {} }
   check_replaceable(folder)
   options = system.TreeOptions {
     max_total_bytes: Size.largest(),
@@ -28,6 +31,11 @@ pub fn save(folder: Path, files: [File]) {
   file_trees.save_tree_with(folder, options, tree => {
     for file in files { tree.add_file(file.name, fill: add => add(file.contents)) }
   })
+}
+
+// A pipe, as in `<(command)`, has no real path to compare.
+fn holds_file(folder: Path, file: Path) -> Bool {
+  io.stat(file) is some(stat) and stat.kind is :file and io.is_within(file, folder)
 }
 
 // Fails unless the folder is missing, is empty or has nothing but an earlier plan.
