@@ -1,0 +1,22 @@
+#!/bin/sh
+# Runs the built program, $PROGRAM, on a real disk. It starts in an empty folder.
+set -eu
+example="$(dirname "$0")/../examples/server.matrix"
+
+"$PROGRAM" "$example" plan --machines 3 > summary
+grep -qx '12 jobs cover 62 of 63 permitted pairs.' summary
+[ "$(ls plan/jobs | wc -l)" -eq 12 ]
+[ "$(ls plan/groups | wc -l)" -eq 3 ]
+
+# The same matrix gives the same plan, even from a pipe, and into an empty folder.
+mkdir again
+cat "$example" | "$PROGRAM" /dev/fd/0 again --machines 3 | diff summary -
+diff -r plan again
+
+# A link in the folder is someone else's, whatever its name.
+ln -s ../../summary plan/groups/group-4.txt
+code=0
+"$PROGRAM" "$example" plan 2> error || code=$?
+[ "$code" -eq 3 ]
+grep -q 'it holds groups/group-4.txt' error
+[ -L plan/groups/group-4.txt ]
