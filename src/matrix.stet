@@ -25,6 +25,42 @@ pub type Matrix {
   pub readonly requirements: List<Requirement> = [],
   pub base_seconds: Size = 0,  // what every job takes, before its choices add their extra time
 }
+  // Each choice is on exactly one axis.
+  claim every axis in 0..@axes.size {
+    every choice in @axes[axis].choices { choice < @values.size and @values[choice].axis == axis }
+  }
+  claim every choice in 0..@values.size {
+    @values[choice].axis < @axes.size and @axes[@values[choice].axis].choices.has(Choice(choice))
+  }
+
+  // The table of forbidden pairs is square, reads the same both ways, and has a clear diagonal.
+  claim @forbidden.size == @values.size and every row in @forbidden { row.size == @values.size }
+  claim every first in 0..@values.size {
+    not @forbidden[first][first]
+      and every second in 0..@values.size { @forbidden[first][second] == @forbidden[second][first] }
+  }
+
+pub spec fn Matrix.forbids(self, first: Choice, second: Choice) -> Bool {
+  first < @values.size and second < @values.size and @forbidden[first][second]
+}
+
+// The job has one choice from each axis, and no two of them are forbidden together.
+pub spec fn Matrix.allows(self, job: [Choice]) -> Bool {
+  job.size == @axes.size
+    and (every axis in 0..job.size { job[axis] < @values.size and @values[job[axis]].axis == axis })
+    and every first in job {
+      every second in job { not @forbids(first, second) }
+    }
+}
+
+// No job at all can have every one of these choices.
+pub spec fn Matrix.rules_out(self, choices: Set<Choice>) -> Bool {
+  every job: Job {
+    if @allows(job) {
+      any choice in choices { not job.has(choice) }
+    }
+  }
+}
 
 pub fn Matrix.new() -> Matrix { Matrix {} }
 
@@ -45,6 +81,12 @@ pub fn Matrix.add_choice(edit self, axis: Size, name: Str) {
 
 pub fn Matrix.forbid(edit self, first: Choice, second: Choice) {
   require first < @values.size, second < @values.size, @axis_of(first) != @axis_of(second)
+  claim @forbids(first, second) and @forbids(second, first)
+  claim every a: Choice {
+    every b: Choice {
+      if (old self).forbids(a, b) { @forbids(a, b) }
+    }
+  }
 
   @forbidden[first][second] = true
   @forbidden[second][first] = true

@@ -14,6 +14,21 @@ pub type Outcome =
   | impossible(culprits: Set<Choice>)  // No job can have all of these.
   | gave_up
 
+// Each pick is on its own axis, and no two are forbidden together.
+spec fn is_sound(matrix: Matrix, draft: [Choice?]) -> Bool {
+  draft.size == matrix.axes.size and every axis in 0..draft.size {
+    if draft[axis] is some(pick) {
+      pick < matrix.values.size and matrix.values[pick].axis == axis and every other in draft {
+        if other is some(second) { not matrix.forbids(pick, second) }
+      }
+    }
+  }
+}
+
+spec fn has_picked(matrix: Matrix, draft: [Choice?], choice: Choice) -> Bool {
+  choice < matrix.values.size and draft.get(matrix.values[choice].axis) == some(some(choice))
+}
+
 // Tries the choices with the lowest `rank` first, and breaks ties with `rng`.
 pub fn complete<Rank: Ordered + Plain>(
   matrix: Matrix,
@@ -22,9 +37,23 @@ pub fn complete<Rank: Ordered + Plain>(
   edit rng: Rng,
   rank: fn(Draft, Choice) -> Rank,
 ) -> Outcome {
+  claim if result is :found(job) {
+    matrix.allows(job) and every choice in wanted { job.has(choice) }
+  }
+
+  claim if result is :impossible(culprits) {
+    matrix.rules_out(culprits) and every culprit in culprits { wanted.has(culprit) }
+  }
+
   var draft: Draft = List.filled(matrix.axes.size, none)
   var effort = Effort.new(matrix, max_backtracks, random.new(rng.next()))
-  for choice in wanted {
+  for at, choice in wanted {
+    invariant is_sound(matrix, draft)
+    invariant every done in wanted[..at] { has_picked(matrix, draft, done) }
+    invariant every pick in draft {
+      if pick is some(picked) { wanted.has(picked) }
+    }
+
     if find_rival(matrix, draft, choice) is some(rival) {
       return :impossible(Set.of([rival, choice]))
     }
@@ -43,15 +72,41 @@ fn fill<Rank: Ordered + Plain>(
   edit effort: Effort,
   rank: fn(Draft, Choice) -> Rank,
 ) -> Outcome {
+  proved require is_sound(matrix, draft)
+  claim if result is :found(job) {
+    matrix.allows(job) and every axis in 0..job.size {
+      if (old draft)[axis] is some(pick) { job[axis] == pick }
+    }
+  }
+
+  claim if result is :impossible(culprits) {
+    draft == old draft
+      and matrix.rules_out(culprits)
+      and every culprit in culprits { has_picked(matrix, draft, culprit) }
+  }
+
   axis = effort.next_axis(matrix, draft)
     else return :found(draft.map(pick => pick else panic("every axis is filled")))
 
-  var options =
-    matrix.axes[axis].choices.map(choice => { (rank(draft, choice), effort.rng.next(), choice) })
-  options.sort()
+  options = ranked(matrix.axes[axis].choices, edit effort.rng, choice => rank(draft, choice))
+  prove every choice in options {
+    choice < matrix.values.size and matrix.values[choice].axis == axis
+  }
+
+  prove every job: Job {
+    if matrix.allows(job) { options.has(job[axis]) }
+  }
 
   var culprits = Set<Choice>()
-  for (_, _, choice) in options {
+  for at, choice in options {
+    invariant draft == old draft
+    invariant every culprit in culprits { has_picked(matrix, draft, culprit) }
+    invariant every job: Job {
+      if matrix.allows(job) and every culprit in culprits { job.has(culprit) } {
+        every tried in options[..at] { job[axis] != tried }
+      }
+    }
+
     if find_rival(matrix, draft, choice) is some(rival) {
       culprits.add(rival)
       continue
@@ -74,8 +129,47 @@ fn fill<Rank: Ordered + Plain>(
   :impossible(culprits)
 }
 
+fn ranked<Rank: Ordered + Plain>(
+  choices: [Choice],
+  edit rng: Rng,
+  rank: fn(Choice) -> Rank,
+) -> List<Choice> {
+  claim every choice in choices { result.has(choice) }
+  claim every choice in result { choices.has(choice) }
+
+  var keyed = List<(Rank, u64, Choice)>()
+  for at, choice in choices {
+    invariant keyed.size == at and every done in 0..at { keyed[done].2 == choices[done] }
+
+    keyed.push((rank(choice), rng.next(), choice))
+  }
+
+  prove every choice in choices {
+    any entry in keyed { entry.2 == choice }
+  }
+
+  keyed.sort()
+  prove every choice in choices {
+    any entry in keyed { entry.2 == choice }
+  }
+
+  keyed.map(entry => entry.2)
+}
+
 // Finds a choice in the draft that can't share a job with this one.
 fn find_rival(matrix: Matrix, draft: Draft, choice: Choice) -> Choice? {
+  proved require is_sound(matrix, draft)
+  claim choice < matrix.values.size
+  claim if result is some(rival) {
+    has_picked(matrix, draft, rival) and every job: Job {
+      if matrix.allows(job) { not (job.has(rival) and job.has(choice)) }
+    }
+  } else {
+    (draft[matrix.values[choice].axis] else choice) == choice and every pick in draft {
+      if pick is some(other) { not matrix.forbids(choice, other) }
+    }
+  }
+
   if draft[matrix.axis_of(choice)] is some(other) and other != choice { return other }
   forbidden = matrix.forbidden[choice]
   for pick in draft {
@@ -123,6 +217,12 @@ fn Effort.note_undo(edit self, matrix: Matrix, pick: Choice) {
 
 // Axes that have lost choices come first, the tightest of them first, so that dead ends show early.
 fn Effort.next_axis(self, matrix: Matrix, draft: Draft) -> Size? {
+  claim if result is some(axis) {
+    axis < draft.size and draft[axis] is none
+  } else {
+    every pick in draft { pick is not none }
+  }
+
   var best: Size? = none, best_key = (false, 0, u64(0))
   for axis, pick in draft {
     if pick is not none { continue }
