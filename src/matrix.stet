@@ -16,7 +16,15 @@ pub data Pair { first: Choice, second: Choice }
 // A job that the user insists on, and the line that says so. It may leave some axes open.
 pub data Requirement { line: Int, choices: List<Choice> }
 
-pub fn Requirement.is_met_by(self, job: Job) -> Bool { @choices.all(choice => job.has(choice)) }
+pub fn Requirement.is_met_by(self, job: Job) -> Bool {
+  claim result == every choice in @choices { job.has(choice) }
+
+  @choices.all(choice => job.has(choice))
+}
+
+pub spec fn Requirement.count_in(self, jobs: [Job]) -> Int {
+  jobs.count(job => every choice in @choices { job.has(choice) })
+}
 
 pub type Matrix {
   pub readonly axes: List<Axis> = [],
