@@ -61,6 +61,20 @@ pub spec fn Matrix.allows(self, job: [Choice]) -> Bool {
     }
 }
 
+// The two choices are on different axes and aren't forbidden together. The earlier one is first.
+pub spec fn Matrix.permits(self, pair: Pair) -> Bool {
+  pair.first < pair.second < @values.size
+    and @values[pair.first].axis != @values[pair.second].axis
+    and not @forbids(pair.first, pair.second)
+}
+
+// Some job, in the plan or not, could have both of the pair's choices.
+pub spec fn Matrix.has_room_for(self, pair: Pair) -> Bool {
+  any job: Job {
+    @allows(job) and job.has(pair.first) and job.has(pair.second)
+  }
+}
+
 // No job at all can have every one of these choices.
 pub spec fn Matrix.rules_out(self, choices: Set<Choice>) -> Bool {
   every job: Job {
@@ -129,11 +143,19 @@ pub fn Matrix.label(self, choice: Choice) -> Text {
   "{@axes[@axis_of(choice)].name}={@values[choice].name}"
 }
 
-// Every two choices from different axes that aren't forbidden together, in the order declared.
+// The permitted pairs, in the order that their choices were declared.
 pub fn Matrix.permitted_pairs(self) -> List<Pair> {
+  claim every pair: Pair { result.has(pair) == @permits(pair) }
+
   var pairs = List<Pair>()
   for first in 0..@values.size {
+    invariant every pair: Pair { pairs.has(pair) == (@permits(pair) and pair.first < first) }
+
     for second in first + 1..@values.size {
+      invariant every pair: Pair {
+        pairs.has(pair) == (@permits(pair) and (pair.first, pair.second) < (first, second))
+      }
+
       if @axis_of(first) != @axis_of(second) and not @forbidden[first][second] {
         pairs.push(Pair { first, second })
       }

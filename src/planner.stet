@@ -1,7 +1,7 @@
 // Chooses the jobs. Each requirement starts a job, and then so does each pair that isn't covered
 // yet. A job's other axes are filled greedily, with the choices that cover the most new pairs.
 import random { Rng }
-import ./coverage { Coverage }
+import ./coverage { Coverage, count_with }
 import ./matrix { Choice, Job, Matrix, Pair }
 import ./pruning
 import ./search { Draft, Outcome }
@@ -21,8 +21,58 @@ pub type Refusal =
   | required_job_impossible(line: Int, culprits: List<Choice>)
   | required_job_not_found(line: Int)
 
+spec fn are_allowed(matrix: Matrix, jobs: [Job]) -> Bool {
+  every job in jobs { matrix.allows(job) }
+}
+
+// The pair is covered, or its search gave up, or no job could have it.
+pub spec fn is_settled(matrix: Matrix, jobs: [Job], abandoned: Set<Pair>, pair: Pair) -> Bool {
+  count_with(jobs, pair.first, pair.second) > 0
+    or abandoned.has(pair)
+    or not matrix.has_room_for(pair)
+}
+
+// The requirement on this line has these choices, and no job can have them all.
+spec fn is_to_blame(matrix: Matrix, line: Int, culprits: [Choice]) -> Bool {
+  (any requirement in matrix.requirements {
+    requirement.line == line and every choice in culprits { requirement.choices.has(choice) }
+  })
+    and every job: Job {
+      if matrix.allows(job) {
+        any choice in culprits { not job.has(choice) }
+      }
+    }
+}
+
 // The same matrix always gives the same plan. `max_backtracks` limits each search for one job.
 pub fn plan(matrix: Matrix, max_backtracks: Size) -> Plan {
+  claim if succeeds {
+    every job in result.jobs { matrix.allows(job) }
+  }
+
+  claim if succeeds {
+    every requirement in matrix.requirements { requirement.count_in(result.jobs) > 0 }
+  }
+
+  claim if succeeds {
+    every pair: Pair {
+      if matrix.permits(pair) { is_settled(matrix, result.jobs, result.abandoned, pair) }
+    }
+  }
+
+  claim if succeeds {
+    every job in result.jobs { pruning.is_needed(matrix, result.jobs, job) }
+  }
+
+  // A refusal that says "impossible" is right.
+  claim if fails Refusal.no_job_possible {
+    every job: Job { not matrix.allows(job) }
+  }
+
+  claim if fails Refusal.required_job_impossible(line, culprits) {
+    is_to_blame(matrix, line, culprits)
+  }
+
   var coverage = Coverage.new(matrix.values.size), rng = random.new(1)
   add_required_jobs(matrix, edit coverage, max_backtracks, edit rng)
 
@@ -41,8 +91,26 @@ pub fn plan(matrix: Matrix, max_backtracks: Size) -> Plan {
 }
 
 fn add_required_jobs(matrix: Matrix, edit coverage: Coverage, max_backtracks: Size, edit rng: Rng) {
+  proved require are_allowed(matrix, coverage.jobs)
+  claim are_allowed(matrix, coverage.jobs)
+  claim if succeeds {
+    every requirement in matrix.requirements { requirement.count_in(coverage.jobs) > 0 }
+  }
+
+  claim if fails Refusal.no_job_possible {
+    every job: Job { not matrix.allows(job) }
+  }
+
+  claim if fails Refusal.required_job_impossible(line, culprits) {
+    is_to_blame(matrix, line, culprits)
+  }
+
   // The fullest requirements come first, since their jobs may meet the looser ones too.
-  for requirement in matrix.requirements.sorted_by(each_one => -each_one.choices.size) {
+  requirements = matrix.requirements.sorted_by(requirement => -requirement.choices.size)
+  for at, requirement in requirements {
+    invariant are_allowed(matrix, coverage.jobs)
+    invariant every done in requirements[..at] { done.count_in(coverage.jobs) > 0 }
+
     if coverage.jobs.any(job => requirement.is_met_by(job)) { continue }
     match find_best_job(matrix, coverage, requirement.choices, max_backtracks, edit rng) {
       :found(job) => coverage.add(job)
@@ -62,8 +130,18 @@ fn cover_pairs(
   max_backtracks: Size,
   edit rng: Rng,
 ) -> Set<Pair> {
+  proved require are_allowed(matrix, coverage.jobs)
+  claim are_allowed(matrix, coverage.jobs) and (old coverage.jobs).is_prefix_of(coverage.jobs)
+  claim every pair: Pair {
+    if matrix.permits(pair) { is_settled(matrix, coverage.jobs, result, pair) }
+  }
+
   var abandoned = Set<Pair>()
-  for pair in widest_first(matrix) {
+  pairs = widest_first(matrix)
+  for at, pair in pairs {
+    invariant are_allowed(matrix, coverage.jobs) and (old coverage.jobs).is_prefix_of(coverage.jobs)
+    invariant every done in pairs[..at] { is_settled(matrix, coverage.jobs, abandoned, done) }
+
     if coverage.covers(pair.first, pair.second) { continue }
     match find_best_job(matrix, coverage, [pair.first, pair.second], max_backtracks, edit rng) {
       :found(job) => coverage.add(job)
@@ -78,6 +156,10 @@ fn cover_pairs(
 // The permitted pairs. Those of the widest axes come first, since they need the most jobs, and
 // narrower axes can be covered along the way.
 fn widest_first(matrix: Matrix) -> List<Pair> {
+  claim every pair: Pair {
+    if matrix.permits(pair) { result.has(pair) }
+  }
+
   var pairs = matrix.permitted_pairs()
   pairs.sort_by_int(pair => -(axis_width(matrix, pair.first) * axis_width(matrix, pair.second)))
   pairs
@@ -96,11 +178,15 @@ fn find_best_job(
   max_backtracks: Size,
   edit rng: Rng,
 ) -> Outcome {
+  claim search.is_right(matrix, wanted, result)
+
   outcome = find_job(matrix, coverage, wanted, max_backtracks, edit rng)
   :found(first) = outcome else return outcome
   var best = first, best_gain = coverage.gain(first)
   pairs_in_a_job = best.size * (best.size - 1) / 2
   for _ in 1..candidate_count {
+    invariant matrix.allows(best) and every choice in wanted { best.has(choice) }
+
     if best_gain == pairs_in_a_job { break }
     :found(job) = find_job(matrix, coverage, wanted, max_backtracks, edit rng) else break
     gain = coverage.gain(job)
@@ -118,6 +204,8 @@ fn find_job(
   max_backtracks: Size,
   edit rng: Rng,
 ) -> Outcome {
+  claim search.is_right(matrix, wanted, result)
+
   search.complete(matrix, wanted, max_backtracks, edit rng, (draft, choice) => {
     rank(matrix, coverage, draft, choice)
   })

@@ -14,6 +14,15 @@ pub type Outcome =
   | impossible(culprits: Set<Choice>)  // No job can have all of these.
   | gave_up
 
+pub spec fn is_right(matrix: Matrix, wanted: [Choice], outcome: Outcome) -> Bool {
+  match outcome {
+    :found(job) => matrix.allows(job) and every choice in wanted { job.has(choice) }
+    :impossible(culprits) => matrix.rules_out(culprits)
+      and every culprit in culprits { wanted.has(culprit) }
+    :gave_up => true
+  }
+}
+
 // Each pick is on its own axis, and no two are forbidden together.
 spec fn is_sound(matrix: Matrix, draft: [Choice?]) -> Bool {
   draft.size == matrix.axes.size and every axis in 0..draft.size {
@@ -37,13 +46,7 @@ pub fn complete<Rank: Ordered + Plain>(
   edit rng: Rng,
   rank: fn(Draft, Choice) -> Rank,
 ) -> Outcome {
-  claim if result is :found(job) {
-    matrix.allows(job) and every choice in wanted { job.has(choice) }
-  }
-
-  claim if result is :impossible(culprits) {
-    matrix.rules_out(culprits) and every culprit in culprits { wanted.has(culprit) }
-  }
+  claim is_right(matrix, wanted, result)
 
   var draft: Draft = List.filled(matrix.axes.size, none)
   var effort = Effort.new(matrix, max_backtracks, random.new(rng.next()))
