@@ -9,8 +9,34 @@ pub type Placement =
 
 pub data Row { pair: Pair, placement: Placement }
 
+spec fn has_pair(job: Job, pair: Pair) -> Bool { job.has(pair.first) and job.has(pair.second) }
+
+// A covered pair names just the jobs that have it, and an impossible one could be in no job at all.
+spec fn is_true(matrix: Matrix, jobs: [Job], pair: Pair, placement: Placement) -> Bool {
+  match placement {
+    :covered(named) => {
+      not named.is_empty() and every at: Size {
+        named.has(at) == (at < jobs.size and has_pair(jobs[at], pair))
+      }
+    }
+    :impossible => not matrix.has_room_for(pair)
+    :gave_up => every job in jobs { not has_pair(job, pair) }
+  }
+}
+
 // The table is worked out from the finished jobs, and not from the planner's running counts.
 pub fn tabulate(matrix: Matrix, plan: Plan) -> List<Row> {
+  proved require plan.is_for(matrix)
+  claim every pair: Pair {
+    if matrix.permits(pair) {
+      any row in result { row.pair == pair }
+    }
+  }
+
+  claim every row in result {
+    matrix.permits(row.pair) and is_true(matrix, plan.jobs, row.pair, row.placement)
+  }
+
   holders = List.filled_by(matrix.values.size, choice => jobs_with(plan.jobs, Choice(choice)))
   matrix.permitted_pairs().map(pair => {
     Row { pair, placement: place(matrix, plan, pair, holders[pair.first]) }
@@ -18,8 +44,14 @@ pub fn tabulate(matrix: Matrix, plan: Plan) -> List<Row> {
 }
 
 fn jobs_with(jobs: [Job], choice: Choice) -> List<Size> {
+  claim every at: Size { result.has(at) == (at < jobs.size and jobs[at].has(choice)) }
+
   var positions = List<Size>()
   for at, job in jobs {
+    invariant every done: Size {
+      positions.has(done) == (done < at and jobs[done].has(choice))
+    }
+
     if job.has(choice) { positions.push(at) }
   }
 
@@ -28,6 +60,13 @@ fn jobs_with(jobs: [Job], choice: Choice) -> List<Size> {
 
 // `holders` is the jobs that have the pair's first choice.
 fn place(matrix: Matrix, plan: Plan, pair: Pair, holders: [Size]) -> Placement {
+  proved require plan.is_for(matrix) and matrix.permits(pair)
+  proved require every at: Size {
+    holders.has(at) == (at < plan.jobs.size and plan.jobs[at].has(pair.first))
+  }
+
+  claim is_true(matrix, plan.jobs, pair, result)
+
   axis = matrix.axis_of(pair.second)
   jobs = holders.filter(at => plan.jobs[at][axis] == pair.second)
   if not jobs.is_empty() { return :covered(jobs) }

@@ -15,6 +15,13 @@ pub data Plan {
   abandoned: Set<Pair>,  // The search gave up on these, though a later job may have covered them.
 }
 
+// What the coverage table relies on.
+pub spec fn Plan.is_for(self, matrix: Matrix) -> Bool {
+  are_allowed(matrix, @jobs) and every pair: Pair {
+    if matrix.permits(pair) { is_settled(matrix, @jobs, @abandoned, pair) }
+  }
+}
+
 pub type Refusal =
   | no_job_possible
   | no_job_found
@@ -26,7 +33,7 @@ spec fn are_allowed(matrix: Matrix, jobs: [Job]) -> Bool {
 }
 
 // The pair is covered, or its search gave up, or no job could have it.
-pub spec fn is_settled(matrix: Matrix, jobs: [Job], abandoned: Set<Pair>, pair: Pair) -> Bool {
+spec fn is_settled(matrix: Matrix, jobs: [Job], abandoned: Set<Pair>, pair: Pair) -> Bool {
   count_with(jobs, pair.first, pair.second) > 0
     or abandoned.has(pair)
     or not matrix.has_room_for(pair)

@@ -22,6 +22,8 @@ pub const coverage_file = "coverage.csv"
 pub const coverage_header = "first,second,status,jobs\n"
 
 pub fn Report.new(take matrix: Matrix, plan: Plan, machines: MachineCount) -> Report {
+  proved require plan.is_for(matrix)
+
   var entries = List.filled_by(plan.jobs.size, at => {
     job = plan.jobs[at]
     Entry { name: "job-{(at + 1).zero_pad(3)}", job, seconds: matrix.job_seconds(job) }
