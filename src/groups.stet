@@ -6,16 +6,72 @@ pub type MachineCount = Int where 1 <= it <= 10_000
 // The jobs that one machine runs, by their positions in the plan, and their total time.
 pub data Group { jobs: List<Size> = [], seconds: Seconds = 0 }
 
+spec fn Group.adds_up(self, times: [Seconds]) -> Bool {
+  (every job in @jobs { job < times.size }) and @seconds == @jobs.sum(job => times.get(job) else 0)
+}
+
+// How many times the machines run this job between them.
+spec fn runs_of(groups: [Group], job: Size) -> Int { groups.sum(group => group.jobs.count_of(job)) }
+
+// No machine finishes later than another would if that one took over one of its jobs.
+spec fn is_balanced(groups: [Group], times: [Seconds]) -> Bool {
+  every group in groups {
+    every job in group.jobs {
+      job < times.size and every other in groups { group.seconds <= other.seconds + times[job] }
+    }
+  }
+}
+
 // Takes the jobs from longest to shortest, and gives each to the machine that has the least work.
 // Of those that have as little, it picks the one with the fewest jobs, as times may all be zero.
 pub fn balance(times: [Seconds], machines: MachineCount) -> List<Group> {
+  claim result.size == machines and every group in result { group.adds_up(times) }
+  claim every job: Size {
+    runs_of(result, job) == if job < times.size { 1 } else { 0 }
+  }
+
+  claim is_balanced(result, times)
+
   var groups = List.filled(machines, Group {})
-  for job in List.filled_by(times.size, job => Size(job)).sorted_by(job => -times[job]) {
+  order = longest_first(times)
+  for at, job in order {
+    invariant groups.size == machines and every group in groups { group.adds_up(times) }
+    invariant every any_job: Size { runs_of(groups, any_job) == order[..at].count_of(any_job) }
+    invariant is_balanced(groups, times)
+    invariant every group in groups {
+      every placed in group.jobs {
+        every later in order[at..] { times[later] <= times[placed] }
+      }
+    }
+
     lightest = groups.find_min_by(group => (group.seconds, group.jobs.size))
       else panic("there's at least one machine")
+    prove every group in groups { groups[lightest].seconds <= group.seconds }
     groups[lightest].jobs.push(job)
     groups[lightest].seconds += times[job]
   }
 
   groups
+}
+
+fn longest_first(times: [Seconds]) -> List<Size> {
+  claim every job: Size {
+    result.count_of(job) == if job < times.size { 1 } else { 0 }
+  }
+
+  claim every job in result { job < times.size }
+  claim every later in 0..result.size {
+    every earlier in 0..later { times[result[later]] <= times[result[earlier]] }
+  }
+
+  var jobs = List<Size>()
+  for job in 0..times.size {
+    invariant every any_job: Size {
+      jobs.count_of(any_job) == if any_job < job { 1 } else { 0 }
+    }
+
+    jobs.push(job)
+  }
+
+  jobs.sorted_by(job => -times[job])
 }
