@@ -87,7 +87,6 @@ fn tally(edit counts: List<List<Int>>, edit met_counts: List<Int>, job: Job, cha
   }
 
   for at, first in job {
-    invariant counts.size == (old counts).size and every row in counts { row.size == counts.size }
     invariant every each_one in 0..counts.size {
       is_raised(
         counts[each_one],
@@ -107,9 +106,7 @@ fn tally_row(edit row: List<Int>, job: Job, change: Int) -> Int {
   claim is_raised(row, old row, job, change)
 
   var newly_met = 0
-  for at, second in job {
-    invariant is_raised(row, old row, job[..at], change)
-
+  for second in job {
     if row[second] == 0 { newly_met += 1 }
     row[second] += change
     if row[second] == 0 { newly_met -= 1 }

@@ -65,13 +65,7 @@ fn longest_first(times: [Seconds]) -> List<Size> {
   }
 
   var jobs = List<Size>()
-  for job in 0..times.size {
-    invariant every any_job: Size {
-      jobs.count_of(any_job) == if any_job < job { 1 } else { 0 }
-    }
-
-    jobs.push(job)
-  }
+  for job in 0..times.size { jobs.push(job) }
 
   jobs.sorted_by(job => -times[job])
 }

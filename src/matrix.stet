@@ -149,8 +149,6 @@ pub fn Matrix.permitted_pairs(self) -> List<Pair> {
 
   var pairs = List<Pair>()
   for first in 0..@values.size {
-    invariant every pair: Pair { pairs.has(pair) == (@permits(pair) and pair.first < first) }
-
     for second in first + 1..@values.size {
       invariant every pair: Pair {
         pairs.has(pair) == (@permits(pair) and (pair.first, pair.second) < (first, second))

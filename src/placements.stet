@@ -48,10 +48,6 @@ fn jobs_with(jobs: [Job], choice: Choice) -> List<Size> {
 
   var positions = List<Size>()
   for at, job in jobs {
-    invariant every done: Size {
-      positions.has(done) == (done < at and jobs[done].has(choice))
-    }
-
     if job.has(choice) { positions.push(at) }
   }
 

@@ -115,7 +115,6 @@ fn add_required_jobs(matrix: Matrix, edit coverage: Coverage, max_backtracks: Si
   // The fullest requirements come first, since their jobs may meet the looser ones too.
   requirements = matrix.requirements.sorted_by(requirement => -requirement.choices.size)
   for at, requirement in requirements {
-    invariant are_allowed(matrix, coverage.jobs)
     invariant every done in requirements[..at] { done.count_in(coverage.jobs) > 0 }
 
     if coverage.jobs.any(job => requirement.is_met_by(job)) { continue }
@@ -192,8 +191,6 @@ fn find_best_job(
   var best = first, best_gain = coverage.gain(first)
   pairs_in_a_job = best.size * (best.size - 1) / 2
   for _ in 1..candidate_count {
-    invariant matrix.allows(best) and every choice in wanted { best.has(choice) }
-
     if best_gain == pairs_in_a_job { break }
     :found(job) = find_job(matrix, coverage, wanted, max_backtracks, edit rng) else break
     gain = coverage.gain(job)

@@ -38,7 +38,6 @@ pub fn prune(matrix: Matrix, edit coverage: Coverage) {
   claim every job in coverage.jobs { is_needed(matrix, coverage.jobs, job) }
 
   for at in reverse 0..coverage.jobs.size {
-    invariant at <= coverage.jobs.size and loses_nothing(matrix, old coverage.jobs, coverage.jobs)
     invariant every later in at..coverage.jobs.size {
       is_needed(matrix, coverage.jobs, coverage.jobs[later])
     }

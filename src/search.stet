@@ -51,7 +51,6 @@ pub fn complete<Rank: Ordered + Plain>(
   var draft: Draft = List.filled(matrix.axes.size, none)
   var effort = Effort.new(matrix, max_backtracks, random.new(rng.next()))
   for at, choice in wanted {
-    invariant is_sound(matrix, draft)
     invariant every done in wanted[..at] { has_picked(matrix, draft, done) }
     invariant every pick in draft {
       if pick is some(picked) { wanted.has(picked) }
@@ -103,7 +102,9 @@ fn fill<Rank: Ordered + Plain>(
   var culprits = Set<Choice>()
   for at, choice in options {
     invariant draft == old draft
-    invariant every culprit in culprits { has_picked(matrix, draft, culprit) }
+
+    // A job that had all the culprits could have none of the options tried so far. It has to have
+    // some option, so once they've all been tried, there's no such job.
     invariant every job: Job {
       if matrix.allows(job) and every culprit in culprits { job.has(culprit) } {
         every tried in options[..at] { job[axis] != tried }
@@ -147,15 +148,7 @@ fn ranked<Rank: Ordered + Plain>(
     keyed.push((rank(choice), rng.next(), choice))
   }
 
-  prove every choice in choices {
-    any entry in keyed { entry.2 == choice }
-  }
-
   keyed.sort()
-  prove every choice in choices {
-    any entry in keyed { entry.2 == choice }
-  }
-
   keyed.map(entry => entry.2)
 }
 
