@@ -15,3 +15,19 @@
 5. Every job runs on exactly one machine, and no machine has more work than another by more than
    one job's time.
 6. The output folder holds one whole plan, never a mix of two, and my own files aren't lost to it.
+
+## Other rules
+- The same matrix and options always give the same plan. Any edit to the matrix may change every job
+  and renumber them.
+- Names and values are case-sensitive. An axis name is a letter and then letters, digits, `_`, `-`
+  or `.`.
+- A repeated axis, value or time is a mistake. A repeated `forbid` or `require` line is harmless.
+- The first job that meets a `require` line is the one that's marked as required.
+- If the search for a required job, or for a first job, gives up, there's no plan.
+- Times are whole seconds, and 0 where none is given. They balance the groups, and otherwise only
+  break ties between choices that cover as much.
+- `--machines` is at most 10,000. Each machine gets a file, which is empty if it has no jobs.
+- The output folder's parent has to exist, and the folder can't be a link or hold the matrix.
+- An earlier plan is known by its files' names and the table's first line. So edits to those files
+  are lost on the next run, as is a file that's added while a run is saving.
+- If two runs save to one folder at once, one of them may stop with exit code 3.
