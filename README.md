@@ -74,17 +74,19 @@ These are proved for every matrix, from when it has been read until the plan is 
 - Each permitted pair has a row in the table. A covered pair names just the jobs that have it, an
   unplaced one is in no job of the plan, and an impossible one couldn't be in any job at all.
 - Each job is the only one that has some pair, or the only one that meets some `require` line.
-- Each job is in exactly one group. No group takes longer than another would with one of the first
-  group's jobs added.
+- Each job is in exactly one group. No group takes longer than another would with any one of the
+  first group's jobs added.
 
 It's also proved that the folder is replaced only after the check of its contents has passed.
 
 These are only tested:
 
-- Reading the matrix, adding up a job's time, marking jobs as required, and the text of the summary
-  and the files. Small generated matrices are compared with trying every combination.
+- Reading the matrix, adding up a job's time, labeling a job as required and with its group, and the
+  text of the summary and the files. Small generated matrices are compared with trying every
+  combination.
 - That the search ends and seldom gives up, and that plans are short. They aren't always the
   shortest: 13 axes of 3 values take 20 jobs or fewer, where 15 would do.
-- That the check of the folder tells your files from a plan's, and that a crash, a full disk or a
-  second run leaves the old plan or the new one.
+- That the check of the folder tells your files from a plan's, and that a crash, a failing disk or
+  a second run leaves the old plan or the new one.
 - Size. 50 axes of 10 values take about a second, and 30 axes of 30 values about 13 seconds.
+  Thousands of tangled forbidden pairs can take minutes, since each pair may need a long search.

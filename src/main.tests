@@ -169,6 +169,7 @@ test "a folder that can't be made is named" with scenarios {
 }
 
 test "whatever fails, the folder has the old plan or the new one" with scenarios {
+  set_time_limit(120s)
   with_matrix(small, () => {
     if each(false, true) { expect run_command("m out -m 2").exit_code == 0 }
     check_all_or_nothing("m out")
