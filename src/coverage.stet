@@ -1,5 +1,5 @@
 // A list of jobs, with a running count of how many of them have each pair of choices.
-import ./matrix { Choice, Job }
+import ./matrix { Choice, Job, has_no_repeats }
 
 pub type Coverage {
   pub readonly jobs: List<Job>,
@@ -21,12 +21,6 @@ pub spec fn count_with(jobs: [Job], first: Choice, second: Choice) -> Int {
 pub spec fn is_alone_with_a_pair(jobs: [Job], job: [Choice]) -> Bool {
   any first in job {
     any second in job { first != second and count_with(jobs, first, second) == 1 }
-  }
-}
-
-pub spec fn has_no_repeats(job: [Choice]) -> Bool {
-  every later in 0..job.size {
-    every earlier in 0..later { job[earlier] != job[later] }
   }
 }
 

@@ -9,6 +9,12 @@ pub type Job = List<Choice>
 // Wide enough that no sum of running times can overflow.
 pub type Seconds = i128 where it >= 0
 
+pub spec fn has_no_repeats<T: Exact>(items: [T]) -> Bool {
+  every later in 0..items.size {
+    every earlier in 0..later { items[earlier] != items[later] }
+  }
+}
+
 pub data Axis { name: Text, choices: List<Choice> }
 pub data Value { axis: Size, name: Text, extra_seconds: Size = 0 }
 pub data Pair { first: Choice, second: Choice }
@@ -146,6 +152,7 @@ pub fn Matrix.label(self, choice: Choice) -> Text {
 // The permitted pairs, in the order that their choices were declared.
 pub fn Matrix.permitted_pairs(self) -> List<Pair> {
   claim every pair: Pair { result.has(pair) == @permits(pair) }
+  claim has_no_repeats(result)
 
   var pairs = List<Pair>()
   for first in 0..@values.size {
@@ -153,6 +160,8 @@ pub fn Matrix.permitted_pairs(self) -> List<Pair> {
       invariant every pair: Pair {
         pairs.has(pair) == (@permits(pair) and (pair.first, pair.second) < (first, second))
       }
+
+      invariant has_no_repeats(pairs)
 
       if @axis_of(first) != @axis_of(second) and not @forbidden[first][second] {
         pairs.push(Pair { first, second })

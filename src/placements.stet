@@ -1,5 +1,5 @@
 // The coverage table: what became of each permitted pair.
-import ./matrix { Choice, Job, Matrix, Pair }
+import ./matrix { Choice, Job, Matrix, Pair, has_no_repeats }
 import ./planner { Plan }
 
 pub type Placement =
@@ -11,11 +11,11 @@ pub data Row { pair: Pair, placement: Placement }
 
 spec fn has_pair(job: Job, pair: Pair) -> Bool { job.has(pair.first) and job.has(pair.second) }
 
-// A covered pair names just the jobs that have it, and an impossible one could be in no job at all.
+// A covered pair names just the jobs that have it, once each. An impossible one could be in no job.
 spec fn is_true(matrix: Matrix, jobs: [Job], pair: Pair, placement: Placement) -> Bool {
   match placement {
     :covered(named) => {
-      not named.is_empty() and every at: Size {
+      not named.is_empty() and has_no_repeats(named) and every at: Size {
         named.has(at) == (at < jobs.size and has_pair(jobs[at], pair))
       }
     }
@@ -24,18 +24,23 @@ spec fn is_true(matrix: Matrix, jobs: [Job], pair: Pair, placement: Placement) -
   }
 }
 
+// Each permitted pair has one row, no other pair has any, and every row is true.
+pub spec fn is_table_of(matrix: Matrix, jobs: [Job], rows: [Row]) -> Bool {
+  (every pair: Pair {
+    if matrix.permits(pair) {
+      any row in rows { row.pair == pair }
+    }
+  })
+    and has_no_repeats(rows.map(row => row.pair))
+    and every row in rows {
+      matrix.permits(row.pair) and is_true(matrix, jobs, row.pair, row.placement)
+    }
+}
+
 // The table is worked out from the finished jobs, and not from the planner's running counts.
 pub fn tabulate(matrix: Matrix, plan: Plan) -> List<Row> {
   proved require plan.is_for(matrix)
-  claim every pair: Pair {
-    if matrix.permits(pair) {
-      any row in result { row.pair == pair }
-    }
-  }
-
-  claim every row in result {
-    matrix.permits(row.pair) and is_true(matrix, plan.jobs, row.pair, row.placement)
-  }
+  claim is_table_of(matrix, plan.jobs, result)
 
   holders = List.filled_by(matrix.values.size, choice => jobs_with(plan.jobs, Choice(choice)))
   matrix.permitted_pairs().map(pair => {
@@ -45,6 +50,7 @@ pub fn tabulate(matrix: Matrix, plan: Plan) -> List<Row> {
 
 fn jobs_with(jobs: [Job], choice: Choice) -> List<Size> {
   claim every at: Size { result.has(at) == (at < jobs.size and jobs[at].has(choice)) }
+  claim has_no_repeats(result)
 
   var positions = List<Size>()
   for at, job in jobs {
@@ -56,7 +62,7 @@ fn jobs_with(jobs: [Job], choice: Choice) -> List<Size> {
 
 // `holders` is the jobs that have the pair's first choice.
 fn place(matrix: Matrix, plan: Plan, pair: Pair, holders: [Size]) -> Placement {
-  proved require plan.is_for(matrix) and matrix.permits(pair)
+  proved require plan.is_for(matrix) and matrix.permits(pair) and has_no_repeats(holders)
   proved require every at: Size {
     holders.has(at) == (at < plan.jobs.size and plan.jobs[at].has(pair.first))
   }
