@@ -1,4 +1,5 @@
 // The coverage table: what became of each permitted pair.
+import ./coverage { count_with, is_alone_with_a_pair }
 import ./matrix { Choice, Job, Matrix, Pair, has_no_repeats }
 import ./planner { Plan }
 
@@ -37,6 +38,13 @@ pub spec fn is_table_of(matrix: Matrix, jobs: [Job], rows: [Row]) -> Bool {
     }
 }
 
+// Some pair is covered by the job at this position, and by no other.
+pub spec fn has_own_row(rows: [Row], at: Int) -> Bool {
+  any row in rows {
+    row.placement is :covered(named) and named.size == 1 and named[0] == at
+  }
+}
+
 // The table is worked out from the finished jobs, and not from the planner's running counts.
 pub fn tabulate(matrix: Matrix, plan: Plan) -> List<Row> {
   proved require plan.is_for(matrix)
@@ -72,5 +80,38 @@ fn place(matrix: Matrix, plan: Plan, pair: Pair, holders: [Size]) -> Placement {
   axis = matrix.axis_of(pair.second)
   jobs = holders.filter(at => plan.jobs[at][axis] == pair.second)
   if not jobs.is_empty() { return :covered(jobs) }
+  prove every job in plan.jobs { not has_pair(job, pair) }
+  prove count_with(plan.jobs, pair.first, pair.second) == 0
   if plan.abandoned.has(pair) { :gave_up } else { :impossible }
+}
+
+pub proof fn lone_pair_gives_own_row(matrix: Matrix, jobs: [Job], rows: [Row], at: Int) {
+  require is_table_of(matrix, jobs, rows), every job in jobs { matrix.allows(job) }
+  require 0 <= at < jobs.size, is_alone_with_a_pair(jobs, jobs[at])
+  claim has_own_row(rows, at)
+
+  prove every first in jobs[at] {
+    every second in jobs[at] {
+      if first != second and count_with(jobs, first, second) == 1 { has_own_row(rows, at) }
+    }
+  } by {
+    pair = Pair { first: min(first, second), second: max(first, second) }
+    prove matrix.permits(pair) and has_pair(jobs[at], pair)
+    prove every other in 0..jobs.size { other == at or not has_pair(jobs[other], pair) }
+    if rows.first_where(row => row.pair == pair) is some(row) {
+      names_the_only_holder(matrix, jobs, row, at)
+    }
+  }
+}
+
+proof fn names_the_only_holder(matrix: Matrix, jobs: [Job], row: Row, at: Int) {
+  require is_true(matrix, jobs, row.pair, row.placement)
+  require 0 <= at < jobs.size, matrix.allows(jobs[at]), has_pair(jobs[at], row.pair)
+  require every other in 0..jobs.size { other == at or not has_pair(jobs[other], row.pair) }
+  claim row.placement is :covered(named) and named.size == 1 and named[0] == at
+
+  if row.placement is :covered(named) {
+    prove named[0] == at
+    prove if named.size > 1 { named[1] == at }
+  }
 }

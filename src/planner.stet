@@ -15,11 +15,14 @@ pub data Plan {
   abandoned: Set<Pair>,  // The search gave up on these, though a later job may have covered them.
 }
 
-// What the coverage table relies on.
+// What the report relies on.
 pub spec fn Plan.is_for(self, matrix: Matrix) -> Bool {
-  are_allowed(matrix, @jobs) and every pair: Pair {
-    if matrix.permits(pair) { is_settled(matrix, @jobs, @abandoned, pair) }
-  }
+  are_allowed(matrix, @jobs)
+    and (every requirement in matrix.requirements { requirement.count_in(@jobs) > 0 })
+    and (every job in @jobs { pruning.is_needed(matrix, @jobs, job) })
+    and every pair: Pair {
+      if matrix.permits(pair) { is_settled(matrix, @jobs, @abandoned, pair) }
+    }
 }
 
 pub type Refusal =

@@ -2,15 +2,46 @@
 import csv
 import json { Json }
 import unicode { Align }
+import ./coverage { is_alone_with_a_pair }
 import ./groups { Group, MachineCount }
-import ./matrix { Job, Matrix, Seconds }
+import ./matrix { Job, Matrix, Requirement, Seconds }
 import ./placements { Row }
 import ./planner { Plan }
 
-pub type Report { matrix: Matrix, entries: List<Entry>, groups: List<Group>, rows: List<Row> }
+// The claims here are the rules in NOTES.md, stated of what the summary and the files are made
+// from.
+pub type Report {
+  pub readonly matrix: Matrix,
+  entries: List<Entry>,
+  pub readonly groups: List<Group>,
+  rows: List<Row>,
+}
+  claim every entry in @entries { @matrix.allows(entry.job) }
+  claim placements.is_table_of(@matrix, jobs_of(@entries), @rows)
+
+  // Each `require` line has a job that's marked as required, and no other job is marked.
+  claim every requirement in @matrix.requirements {
+    any entry in @entries { entry.is_required and requirement.is_met_by(entry.job) }
+  }
+  claim every at, entry in @entries {
+    entry.is_required == any requirement in @matrix.requirements {
+      is_first_to_meet(requirement, jobs_of(@entries), at)
+    }
+  }
+
+  // Removing a job that isn't marked would lose a covered pair.
+  claim every at, entry in @entries { entry.is_required or placements.has_own_row(@rows, at) }
 
 // A job, and all that's said about it. Groups are numbered from 1.
 data Entry { name: Text, job: Job, is_required: Bool = false, group: Int = 0, seconds: Seconds }
+
+spec fn jobs_of(entries: [Entry]) -> [Job] { entries.map(entry => entry.job) }
+
+spec fn is_first_to_meet(requirement: Requirement, jobs: [Job], at: Int) -> Bool {
+  0 <= at < jobs.size
+    and requirement.is_met_by(jobs[at])
+    and every earlier in 0..at { not requirement.is_met_by(jobs[earlier]) }
+}
 
 pub data File { name: Text, contents: Text }
 
@@ -23,18 +54,14 @@ pub const coverage_header = "first,second,status,jobs\n"
 
 pub fn Report.new(take matrix: Matrix, plan: Plan, machines: MachineCount) -> Report {
   proved require plan.is_for(matrix)
+  claim identical(result.matrix, old matrix)
 
+  marks = required_marks(matrix, plan.jobs)
   var entries = List.filled_by(plan.jobs.size, at => {
     job = plan.jobs[at]
-    Entry { name: "job-{(at + 1).zero_pad(3)}", job, seconds: matrix.job_seconds(job) }
+    name = "job-{(at + 1).zero_pad(3)}"
+    Entry { name, job, is_required: marks[at], seconds: matrix.job_seconds(job) }
   })
-
-  // Many jobs may meet a loose requirement, and only the first is marked.
-  for requirement in matrix.requirements {
-    at = plan.jobs.find_where(job => requirement.is_met_by(job))
-      else panic("a plan meets every requirement")
-    entries[at].is_required = true
-  }
 
   groups = groups.balance(entries.map(entry => entry.seconds), machines)
   for index, group in groups {
@@ -42,7 +69,48 @@ pub fn Report.new(take matrix: Matrix, plan: Plan, machines: MachineCount) -> Re
   }
 
   rows = placements.tabulate(matrix, plan)
+  prove jobs_of(entries) == plan.jobs
+  prove every at, entry in entries { entry.is_required or placements.has_own_row(rows, at) } by {
+    if not marks[at] { unmarked_job_has_own_row(matrix, plan, rows, at) }
+  }
+
   Report { matrix, entries, groups, rows }
+}
+
+// By job. Many jobs may meet a loose requirement, and only the first is marked.
+fn required_marks(matrix: Matrix, jobs: [Job]) -> List<Bool> {
+  claim result.size == jobs.size
+  claim every at, is_marked in result {
+    is_marked == any requirement in matrix.requirements { is_first_to_meet(requirement, jobs, at) }
+  }
+
+  claim every requirement in matrix.requirements {
+    any at in 0..jobs.size { result[at] and requirement.is_met_by(jobs[at]) }
+  }
+
+  var marks = List.filled(jobs.size, false)
+  for requirement in matrix.requirements {
+    at = jobs.find_where(job => requirement.is_met_by(job))
+      else panic("a plan meets every requirement")
+    marks[at] = true
+  }
+
+  marks
+}
+
+// A job that's alone with a requirement is the first to meet it, so any other is alone with a pair.
+proof fn unmarked_job_has_own_row(matrix: Matrix, plan: Plan, rows: [Row], at: Int) {
+  require plan.is_for(matrix), placements.is_table_of(matrix, plan.jobs, rows)
+  require 0 <= at < plan.jobs.size
+  require every requirement in matrix.requirements {
+    not is_first_to_meet(requirement, plan.jobs, at)
+  }
+
+  claim placements.has_own_row(rows, at)
+
+  prove is_alone_with_a_pair(plan.jobs, plan.jobs[at])
+
+  placements.lone_pair_gives_own_row(matrix, plan.jobs, rows, at)
 }
 
 // What's printed for the person who ran the command.
