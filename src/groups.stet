@@ -22,15 +22,25 @@ spec fn is_balanced(groups: [Group], times: [Seconds]) -> Bool {
   }
 }
 
+// Each job runs once, each group's time is that of its jobs, and the groups are balanced.
+pub spec fn is_fair_share(groups: [Group], times: [Seconds]) -> Bool {
+  (every group in groups { group.adds_up(times) })
+    and (every job: Size {
+      runs_of(groups, job) == if job < times.size { 1 } else { 0 }
+    })
+    and is_balanced(groups, times)
+}
+
+// The group with this number lists the job, and no other does.
+pub spec fn is_only_group_of(groups: [Group], job: Size, number: Int) -> Bool {
+  1 <= number <= groups.size
+    and every index, group in groups { group.jobs.has(job) == (index + 1 == number) }
+}
+
 // Takes the jobs from longest to shortest, and gives each to the machine that has the least work.
 // Of those that have as little, it picks the one with the fewest jobs, as times may all be zero.
 pub fn balance(times: [Seconds], machines: MachineCount) -> List<Group> {
-  claim result.size == machines and every group in result { group.adds_up(times) }
-  claim every job: Size {
-    runs_of(result, job) == if job < times.size { 1 } else { 0 }
-  }
-
-  claim is_balanced(result, times)
+  claim result.size == machines and is_fair_share(result, times)
 
   var groups = List.filled(machines, Group {})
   order = longest_first(times)
@@ -52,6 +62,26 @@ pub fn balance(times: [Seconds], machines: MachineCount) -> List<Group> {
   }
 
   groups
+}
+
+// By job: the number of the group that runs it, counting from 1.
+pub fn numbers(groups: [Group], times: [Seconds]) -> List<Int> {
+  proved require is_fair_share(groups, times)
+  claim result.size == times.size
+  claim every job, number in result { is_only_group_of(groups, job, number) }
+
+  var numbers = List.filled(times.size, 0)
+  for index, group in groups {
+    invariant numbers.size == times.size and every job, number in numbers {
+      if runs_of(groups[..index], Size(job)) > 0 {
+        1 <= number <= groups.size and groups[number - 1].jobs.has(Size(job))
+      }
+    }
+
+    for job in group.jobs { numbers[job] = index + 1 }
+  }
+
+  numbers
 }
 
 fn longest_first(times: [Seconds]) -> List<Size> {

@@ -90,6 +90,11 @@ pub spec fn Matrix.rules_out(self, choices: Set<Choice>) -> Bool {
   }
 }
 
+// The time for every job, plus the extra time of each of this one's choices.
+pub spec fn Matrix.time_of(self, job: [Choice]) -> Int {
+  @base_seconds + job.sum(choice => @values.get(choice)?.extra_seconds else 0)
+}
+
 pub fn Matrix.new() -> Matrix { Matrix {} }
 
 // Adds an axis that has no choices yet, and returns its position.
@@ -131,6 +136,8 @@ pub fn Matrix.set_extra_seconds(edit self, choice: Choice, seconds: Size) {
 }
 
 pub fn Matrix.job_seconds(self, job: Job) -> Seconds {
+  claim result == @time_of(job)
+
   job.sum(choice => i128(@values[choice].extra_seconds)) + @base_seconds
 }
 

@@ -4,7 +4,7 @@ import json { Json }
 import unicode { Align }
 import ./coverage { is_alone_with_a_pair }
 import ./groups { Group, MachineCount }
-import ./matrix { Job, Matrix, Requirement, Seconds }
+import ./matrix { Job, Matrix, Requirement, Seconds, has_no_repeats }
 import ./placements { Row }
 import ./planner { Plan }
 
@@ -32,8 +32,16 @@ pub type Report {
   // Removing a job that isn't marked would lose a covered pair.
   claim every at, entry in @entries { entry.is_required or placements.has_own_row(@rows, at) }
 
+  // The groups are balanced by the jobs' true times, and each job names the group that runs it.
+  claim every entry in @entries { entry.seconds == @matrix.time_of(entry.job) }
+  claim groups.is_fair_share(@groups, @entries.map(entry => entry.seconds))
+  claim every at, entry in @entries { groups.is_only_group_of(@groups, at, entry.group) }
+
+  // The table and the groups refer to a job by its name.
+  claim has_no_repeats(@entries.map(entry => entry.name))
+
 // A job, and all that's said about it. Groups are numbered from 1.
-data Entry { name: Text, job: Job, is_required: Bool = false, group: Int = 0, seconds: Seconds }
+data Entry { name: Text, job: Job, is_required: Bool, group: Int, seconds: Seconds }
 
 spec fn jobs_of(entries: [Entry]) -> [Job] { entries.map(entry => entry.job) }
 
@@ -54,27 +62,36 @@ pub const coverage_header = "first,second,status,jobs\n"
 
 pub fn Report.new(take matrix: Matrix, plan: Plan, machines: MachineCount) -> Report {
   proved require plan.is_for(matrix)
-  claim identical(result.matrix, old matrix)
+  claim identical(result.matrix, old matrix) and result.groups.size == machines
 
   marks = required_marks(matrix, plan.jobs)
-  var entries = List.filled_by(plan.jobs.size, at => {
-    job = plan.jobs[at]
-    name = "job-{(at + 1).zero_pad(3)}"
-    Entry { name, job, is_required: marks[at], seconds: matrix.job_seconds(job) }
+  times = plan.jobs.map(job => matrix.job_seconds(job))
+  shares = groups.balance(times, machines)
+  numbers = groups.numbers(shares, times)
+  entries = List.filled_by(plan.jobs.size, at => Entry {
+    name: job_name(at),
+    job: plan.jobs[at],
+    is_required: marks[at],
+    group: numbers[at],
+    seconds: times[at],
   })
 
-  groups = groups.balance(entries.map(entry => entry.seconds), machines)
-  for index, group in groups {
-    for at in group.jobs { entries[at].group = index + 1 }
-  }
-
+  prove entries.map(entry => entry.seconds) == times
   rows = placements.tabulate(matrix, plan)
   prove jobs_of(entries) == plan.jobs
   prove every at, entry in entries { entry.is_required or placements.has_own_row(rows, at) } by {
     if not marks[at] { unmarked_job_has_own_row(matrix, plan, rows, at) }
   }
 
-  Report { matrix, entries, groups, rows }
+  Report { matrix, entries, groups: shares, rows }
+}
+
+fn job_name(at: Int) -> Text {
+  claim result.size >= 4 and parsed_int(result.bytes[4..]) == at + 1 by {
+    int_reads_back(at + 1, 3)
+  }
+
+  "job-{(at + 1).zero_pad(3)}"
 }
 
 // By job. Many jobs may meet a loose requirement, and only the first is marked.
