@@ -43,6 +43,7 @@ pub type Matrix {
   claim every axis in 0..@axes.size {
     every choice in @axes[axis].choices { choice < @values.size and @values[choice].axis == axis }
   }
+  claim every axis in @axes { has_no_repeats(axis.choices) }
   claim every choice in 0..@values.size {
     @values[choice].axis < @axes.size and @axes[@values[choice].axis].choices.has(Choice(choice))
   }

@@ -187,7 +187,7 @@ fn find_best_job(
   max_backtracks: Size,
   edit rng: Rng,
 ) -> Outcome {
-  claim search.is_right(matrix, wanted, result)
+  claim search.is_right(matrix, wanted, max_backtracks, result)
 
   outcome = find_job(matrix, coverage, wanted, max_backtracks, edit rng)
   :found(first) = outcome else return outcome
@@ -211,7 +211,7 @@ fn find_job(
   max_backtracks: Size,
   edit rng: Rng,
 ) -> Outcome {
-  claim search.is_right(matrix, wanted, result)
+  claim search.is_right(matrix, wanted, max_backtracks, result)
 
   search.complete(matrix, wanted, max_backtracks, edit rng, (draft, choice) => {
     rank(matrix, coverage, draft, choice)

@@ -46,3 +46,16 @@ test "it agrees with trying every combination" (sample: Sample, picks: [u8; 3], 
     }
   }
 }
+
+// There are four dead ends: one guest in either of the seats, and then a second in the other.
+test "a search may backtrack exactly as often as its limit says" (seed: u64) {
+  matrix = parser.parse(samples.seating(3, 2))
+  expect search_in(matrix, [], 3, seed) == :gave_up
+  expect search_in(matrix, [], 4, seed) == :impossible(Set())
+}
+
+test "a higher limit changes no answer but a search's giving up" (sample: Sample, seed: u64) {
+  matrix = parser.parse(sample.file())
+  hurried = search_in(matrix, [], each(0..4), seed)
+  expect hurried == :gave_up or hurried == search_in(matrix, [], 1000, seed)
+}
