@@ -2,6 +2,7 @@
 import ./coverage { count_with, is_alone_with_a_pair }
 import ./matrix { Choice, Job, Matrix, Pair, has_no_repeats }
 import ./planner { Plan }
+import ./search
 
 pub type Placement =
   | covered(jobs: List<Size>)  // by their positions in the plan
@@ -13,7 +14,14 @@ pub data Row { pair: Pair, placement: Placement }
 spec fn has_pair(job: Job, pair: Pair) -> Bool { job.has(pair.first) and job.has(pair.second) }
 
 // A covered pair names just the jobs that have it, once each. An impossible one could be in no job.
-spec fn is_true(matrix: Matrix, jobs: [Job], pair: Pair, placement: Placement) -> Bool {
+// One that was given up is in none of the jobs, and had more dead ends than the limit.
+spec fn is_true(
+  matrix: Matrix,
+  jobs: [Job],
+  limit: Size,
+  pair: Pair,
+  placement: Placement,
+) -> Bool {
   match placement {
     :covered(named) => {
       not named.is_empty() and has_no_repeats(named) and every at: Size {
@@ -21,12 +29,13 @@ spec fn is_true(matrix: Matrix, jobs: [Job], pair: Pair, placement: Placement) -
       }
     }
     :impossible => not matrix.has_room_for(pair)
-    :gave_up => every job in jobs { not has_pair(job, pair) }
+    :gave_up => search.is_too_hard(matrix, [pair.first, pair.second], limit)
+      and every job in jobs { not has_pair(job, pair) }
   }
 }
 
 // Each permitted pair has one row, no other pair has any, and every row is true.
-pub spec fn is_table_of(matrix: Matrix, jobs: [Job], rows: [Row]) -> Bool {
+pub spec fn is_table_of(matrix: Matrix, jobs: [Job], limit: Size, rows: [Row]) -> Bool {
   (every pair: Pair {
     if matrix.permits(pair) {
       any row in rows { row.pair == pair }
@@ -34,7 +43,7 @@ pub spec fn is_table_of(matrix: Matrix, jobs: [Job], rows: [Row]) -> Bool {
   })
     and has_no_repeats(rows.map(row => row.pair))
     and every row in rows {
-      matrix.permits(row.pair) and is_true(matrix, jobs, row.pair, row.placement)
+      matrix.permits(row.pair) and is_true(matrix, jobs, limit, row.pair, row.placement)
     }
 }
 
@@ -48,7 +57,7 @@ pub spec fn has_own_row(rows: [Row], at: Int) -> Bool {
 // The table is worked out from the finished jobs, and not from the planner's running counts.
 pub fn tabulate(matrix: Matrix, plan: Plan) -> List<Row> {
   proved require plan.is_for(matrix)
-  claim is_table_of(matrix, plan.jobs, result)
+  claim is_table_of(matrix, plan.jobs, plan.max_backtracks, result)
 
   holders = List.filled_by(matrix.values.size, choice => jobs_with(plan.jobs, Choice(choice)))
   matrix.permitted_pairs().map(pair => {
@@ -75,7 +84,7 @@ fn place(matrix: Matrix, plan: Plan, pair: Pair, holders: [Size]) -> Placement {
     holders.has(at) == (at < plan.jobs.size and plan.jobs[at].has(pair.first))
   }
 
-  claim is_true(matrix, plan.jobs, pair, result)
+  claim is_true(matrix, plan.jobs, plan.max_backtracks, pair, result)
 
   axis = matrix.axis_of(pair.second)
   jobs = holders.filter(at => plan.jobs[at][axis] == pair.second)
@@ -85,8 +94,14 @@ fn place(matrix: Matrix, plan: Plan, pair: Pair, holders: [Size]) -> Placement {
   if plan.abandoned.has(pair) { :gave_up } else { :impossible }
 }
 
-pub proof fn lone_pair_gives_own_row(matrix: Matrix, jobs: [Job], rows: [Row], at: Int) {
-  require is_table_of(matrix, jobs, rows), every job in jobs { matrix.allows(job) }
+pub proof fn lone_pair_gives_own_row(
+  matrix: Matrix,
+  jobs: [Job],
+  limit: Size,
+  rows: [Row],
+  at: Int,
+) {
+  require is_table_of(matrix, jobs, limit, rows), every job in jobs { matrix.allows(job) }
   require 0 <= at < jobs.size, is_alone_with_a_pair(jobs, jobs[at])
   claim has_own_row(rows, at)
 
@@ -99,13 +114,13 @@ pub proof fn lone_pair_gives_own_row(matrix: Matrix, jobs: [Job], rows: [Row], a
     prove matrix.permits(pair) and has_pair(jobs[at], pair)
     prove every other in 0..jobs.size { other == at or not has_pair(jobs[other], pair) }
     if rows.first_where(row => row.pair == pair) is some(row) {
-      names_the_only_holder(matrix, jobs, row, at)
+      names_the_only_holder(matrix, jobs, limit, row, at)
     }
   }
 }
 
-proof fn names_the_only_holder(matrix: Matrix, jobs: [Job], row: Row, at: Int) {
-  require is_true(matrix, jobs, row.pair, row.placement)
+proof fn names_the_only_holder(matrix: Matrix, jobs: [Job], limit: Size, row: Row, at: Int) {
+  require is_true(matrix, jobs, limit, row.pair, row.placement)
   require 0 <= at < jobs.size, matrix.allows(jobs[at]), has_pair(jobs[at], row.pair)
   require every other in 0..jobs.size { other == at or not has_pair(jobs[other], row.pair) }
   claim row.placement is :covered(named) and named.size == 1 and named[0] == at

@@ -4,7 +4,7 @@ import ./samples { Sample, any_has_all }
 
 test "a pair that the search gave up on is still covered if a job has it" {
   matrix = parser.parse("axis os: linux, mac\naxis cc: gcc")
-  plan = Plan { jobs: [[0, 2]], abandoned: Set.of(matrix.permitted_pairs()) }
+  plan = Plan { jobs: [[0, 2]], abandoned: Set.of(matrix.permitted_pairs()), max_backtracks: 0 }
   expect tabulate(matrix, plan).map(row => row.placement) == [:covered([0]), :gave_up]
 }
 

@@ -13,11 +13,13 @@ const candidate_count = 20
 pub data Plan {
   jobs: List<Job>,
   abandoned: Set<Pair>,  // The search gave up on these, though a later job may have covered them.
+  max_backtracks: Size,  // the limit that each search had
 }
 
 // What the report relies on.
 pub spec fn Plan.is_for(self, matrix: Matrix) -> Bool {
   are_allowed(matrix, @jobs)
+    and are_too_hard(matrix, @abandoned, @max_backtracks)
     and (every requirement in matrix.requirements { requirement.count_in(@jobs) > 0 })
     and (every job in @jobs { pruning.is_needed(matrix, @jobs, job) })
     and every pair: Pair {
@@ -33,6 +35,12 @@ pub type Refusal =
 
 spec fn are_allowed(matrix: Matrix, jobs: [Job]) -> Bool {
   every job in jobs { matrix.allows(job) }
+}
+
+spec fn are_too_hard(matrix: Matrix, pairs: Set<Pair>, max_backtracks: Size) -> Bool {
+  every pair in pairs {
+    search.is_too_hard(matrix, [pair.first, pair.second], max_backtracks)
+  }
 }
 
 // The pair is covered, or its search gave up, or no job could have it.
@@ -52,6 +60,12 @@ spec fn is_to_blame(matrix: Matrix, line: Int, culprits: [Choice]) -> Bool {
         any choice in culprits { not job.has(choice) }
       }
     }
+}
+
+spec fn is_too_hard_to_meet(matrix: Matrix, line: Int, max_backtracks: Size) -> Bool {
+  any requirement in matrix.requirements {
+    requirement.line == line and search.is_too_hard(matrix, requirement.choices, max_backtracks)
+  }
 }
 
 // The same matrix always gives the same plan. `max_backtracks` limits each search for one job.
@@ -83,6 +97,17 @@ pub fn plan(matrix: Matrix, max_backtracks: Size) -> Plan {
     is_to_blame(matrix, line, culprits)
   }
 
+  // It gives up on a pair, a first job or a required job only when the limit has been used up.
+  claim if succeeds {
+    result.max_backtracks == max_backtracks
+      and are_too_hard(matrix, result.abandoned, max_backtracks)
+  }
+
+  claim if fails Refusal.no_job_found { search.is_too_hard(matrix, [], max_backtracks) }
+  claim if fails Refusal.required_job_not_found(line) {
+    is_too_hard_to_meet(matrix, line, max_backtracks)
+  }
+
   var coverage = Coverage.new(matrix.values.size), rng = random.new(1)
   add_required_jobs(matrix, edit coverage, max_backtracks, edit rng)
 
@@ -97,7 +122,7 @@ pub fn plan(matrix: Matrix, max_backtracks: Size) -> Plan {
 
   abandoned = cover_pairs(matrix, edit coverage, max_backtracks, edit rng)
   pruning.prune(matrix, edit coverage)
-  Plan { jobs: coverage.jobs, abandoned }
+  Plan { jobs: coverage.jobs, abandoned, max_backtracks }
 }
 
 fn add_required_jobs(matrix: Matrix, edit coverage: Coverage, max_backtracks: Size, edit rng: Rng) {
@@ -113,6 +138,11 @@ fn add_required_jobs(matrix: Matrix, edit coverage: Coverage, max_backtracks: Si
 
   claim if fails Refusal.required_job_impossible(line, culprits) {
     is_to_blame(matrix, line, culprits)
+  }
+
+  claim never fails Refusal.no_job_found
+  claim if fails Refusal.required_job_not_found(line) {
+    is_too_hard_to_meet(matrix, line, max_backtracks)
   }
 
   // The fullest requirements come first, since their jobs may meet the looser ones too.
@@ -144,6 +174,8 @@ fn cover_pairs(
   claim every pair: Pair {
     if matrix.permits(pair) { is_settled(matrix, coverage.jobs, result, pair) }
   }
+
+  claim are_too_hard(matrix, result, max_backtracks)
 
   var abandoned = Set<Pair>()
   pairs = widest_first(matrix)

@@ -12,12 +12,13 @@ import ./planner { Plan }
 // from.
 pub type Report {
   pub readonly matrix: Matrix,
+  pub readonly max_backtracks: Size,
   entries: List<Entry>,
   pub readonly groups: List<Group>,
   rows: List<Row>,
 }
   claim every entry in @entries { @matrix.allows(entry.job) }
-  claim placements.is_table_of(@matrix, jobs_of(@entries), @rows)
+  claim placements.is_table_of(@matrix, jobs_of(@entries), @max_backtracks, @rows)
 
   // Each `require` line has a job that's marked as required, and no other job is marked.
   claim every requirement in @matrix.requirements {
@@ -63,6 +64,7 @@ pub const coverage_header = "first,second,status,jobs\n"
 pub fn Report.new(take matrix: Matrix, plan: Plan, machines: MachineCount) -> Report {
   proved require plan.is_for(matrix)
   claim identical(result.matrix, old matrix) and result.groups.size == machines
+  claim result.max_backtracks == plan.max_backtracks
 
   marks = required_marks(matrix, plan.jobs)
   times = plan.jobs.map(job => matrix.job_seconds(job))
@@ -83,7 +85,7 @@ pub fn Report.new(take matrix: Matrix, plan: Plan, machines: MachineCount) -> Re
     if not marks[at] { unmarked_job_has_own_row(matrix, plan, rows, at) }
   }
 
-  Report { matrix, entries, groups: shares, rows }
+  Report { matrix, max_backtracks: plan.max_backtracks, entries, groups: shares, rows }
 }
 
 fn job_name(at: Int) -> Text {
@@ -117,7 +119,7 @@ fn required_marks(matrix: Matrix, jobs: [Job]) -> List<Bool> {
 
 // A job that's alone with a requirement is the first to meet it, so any other is alone with a pair.
 proof fn unmarked_job_has_own_row(matrix: Matrix, plan: Plan, rows: [Row], at: Int) {
-  require plan.is_for(matrix), placements.is_table_of(matrix, plan.jobs, rows)
+  require plan.is_for(matrix), placements.is_table_of(matrix, plan.jobs, plan.max_backtracks, rows)
   require 0 <= at < plan.jobs.size
   require every requirement in matrix.requirements {
     not is_first_to_meet(requirement, plan.jobs, at)
@@ -127,7 +129,7 @@ proof fn unmarked_job_has_own_row(matrix: Matrix, plan: Plan, rows: [Row], at: I
 
   prove is_alone_with_a_pair(plan.jobs, plan.jobs[at])
 
-  placements.lone_pair_gives_own_row(matrix, plan.jobs, rows, at)
+  placements.lone_pair_gives_own_row(matrix, plan.jobs, plan.max_backtracks, rows, at)
 }
 
 // What's printed for the person who ran the command.
