@@ -48,12 +48,30 @@ pub type Matrix {
     @values[choice].axis < @axes.size and @axes[@values[choice].axis].choices.has(Choice(choice))
   }
 
+  // No two axes have the same name, and nor do two choices on one axis.
+  claim has_no_repeats(@axes.map(axis => axis.name))
+  claim every later in 0..@values.size {
+    every earlier in 0..later {
+      @values[earlier].axis != @values[later].axis or @values[earlier].name != @values[later].name
+    }
+  }
+
   // The table of forbidden pairs is square, reads the same both ways, and has a clear diagonal.
   claim @forbidden.size == @values.size and every row in @forbidden { row.size == @values.size }
   claim every first in 0..@values.size {
     not @forbidden[first][first]
       and every second in 0..@values.size { @forbidden[first][second] == @forbidden[second][first] }
   }
+
+pub spec data Label { axis: List<u8>, value: List<u8> }
+
+// By choice: the names that the user knows it by.
+pub spec fn Matrix.labels(self) -> [Label] {
+  @values.map(value => Label {
+    axis: @axes.get(value.axis)?.name.bytes else [],
+    value: value.name.bytes,
+  })
+}
 
 pub spec fn Matrix.forbids(self, first: Choice, second: Choice) -> Bool {
   first < @values.size and second < @values.size and @forbidden[first][second]
@@ -100,12 +118,18 @@ pub fn Matrix.new() -> Matrix { Matrix {} }
 
 // Adds an axis that has no choices yet, and returns its position.
 pub fn Matrix.add_axis(edit self, name: Str) -> Size {
+  proved require every axis in @axes { axis.name != name }
+
   @axes.push(Axis { name, choices: [] })
   @axes.size - 1
 }
 
 pub fn Matrix.add_choice(edit self, axis: Size, name: Str) {
   require axis < @axes.size
+  proved require every value in @values { value.axis != axis or value.name != name }
+  claim every a: Choice {
+    every b: Choice { @forbids(a, b) == (old self).forbids(a, b) }
+  }
 
   @axes[axis].choices.push(@values.size)
   @values.push(Value { axis, name })
@@ -115,10 +139,10 @@ pub fn Matrix.add_choice(edit self, axis: Size, name: Str) {
 
 pub fn Matrix.forbid(edit self, first: Choice, second: Choice) {
   require first < @values.size, second < @values.size, @axis_of(first) != @axis_of(second)
-  claim @forbids(first, second) and @forbids(second, first)
   claim every a: Choice {
     every b: Choice {
-      if (old self).forbids(a, b) { @forbids(a, b) }
+      @forbids(a, b)
+        == ((old self).forbids(a, b) or (a, b) == (first, second) or (b, a) == (first, second))
     }
   }
 
@@ -133,6 +157,8 @@ pub fn Matrix.add_requirement(edit self, take requirement: Requirement) {
 }
 
 pub fn Matrix.set_extra_seconds(edit self, choice: Choice, seconds: Size) {
+  claim @labels() == (old self).labels()
+
   @values[choice].extra_seconds = seconds
 }
 

@@ -1,7 +1,7 @@
 // Reads a matrix file. README.md describes the format.
 import time
 import unicode
-import ./matrix { Choice, Matrix, Requirement }
+import ./matrix { Choice, Label, Matrix, Requirement }
 
 pub data Mistake { line: Int, message: Text }
 
@@ -10,17 +10,53 @@ data Statement { line: Int, keyword: Str, rest: Str }
 
 const blanks = ascii_set(" \t")
 
+// The word is AXIS=VALUE,VALUE,... with this choice's axis, and its value among the others.
+spec fn names(word: [u8], label: Label) -> Bool {
+  word.cut('=') is (axis, some(values))
+    and axis == label.axis
+    and values.parts(',').has(label.value)
+}
+
+// It's a forbid line, and names one of these choices in each of its two words.
+spec fn Statement.forbids(self, a: Label, b: Label) -> Bool {
+  words = @rest.bytes.word_list()
+  @keyword == "forbid"
+    and words.size == 2
+    and ((names(words[0], a) and names(words[1], b)) or (names(words[0], b) and names(words[1], a)))
+}
+
+// Two choices are forbidden together just when some line says so.
+spec fn has_forbids_of(matrix: Matrix, statements: [Statement]) -> Bool {
+  labels = matrix.labels()
+  every a in 0..labels.size {
+    every b in 0..labels.size {
+      matrix.forbids(Choice(a), Choice(b))
+        == any statement in statements { statement.forbids(labels[a], labels[b]) }
+    }
+  }
+}
+
 pub fn parse(text: Str) -> Matrix {
+  claim if succeeds { has_forbids_of(result, statements_of(text)) }
+
   statements = statements_of(text)
   var matrix = Matrix.new()
 
   // The axes are read first, so that a line may name one that's declared below it.
   for statement in statements {
+    invariant every a: Choice {
+      every b: Choice { not matrix.forbids(a, b) }
+    }
+
     if statement.keyword == "axis" { statement.read_axis(edit matrix) }
   }
 
   var timed = Set<Choice?>()
-  for statement in statements {
+  spec labels = matrix.labels()
+  for at, statement in statements {
+    invariant matrix.labels() == labels
+    invariant has_forbids_of(matrix, statements[..at])
+
     match statement.keyword {
       "axis" => {}
       "forbid" => statement.read_forbid(edit matrix)
@@ -64,6 +100,10 @@ fn Statement.mistake(self, take message: Text) -> Mistake { Mistake { line: @lin
 
 // axis os: linux, macos
 fn Statement.read_axis(self, edit matrix: Matrix) {
+  claim every a: Choice {
+    every b: Choice { matrix.forbids(a, b) == (old matrix).forbids(a, b) }
+  }
+
   (before, some(values)) = @rest.cut(':') else fail @mistake("expected 'axis NAME: VALUE, VALUE'")
   name = before.trim()
   if not is_axis_name(name) {
@@ -92,16 +132,43 @@ fn is_axis_name(name: Str) -> Bool {
 
 // forbid os=linux,macos compiler=msvc
 fn Statement.read_forbid(self, edit matrix: Matrix) {
+  proved require @keyword == "forbid"
+  spec labels = (old matrix).labels()
+  claim if succeeds {
+    every a in 0..labels.size {
+      every b in 0..labels.size {
+        matrix.forbids(Choice(a), Choice(b))
+          == ((old matrix).forbids(Choice(a), Choice(b)) or @forbids(labels[a], labels[b]))
+      }
+    }
+  }
+
   [left, right] = @rest.words().list() else fail @mistake("expected 'forbid AXIS=VALUE AXIS=VALUE'")
   firsts = @read_choices(matrix, left)
   seconds = @read_choices(matrix, right)
-  for first in firsts {
-    for second in seconds {
+  for row, first in firsts {
+    invariant adds_forbids(old matrix, matrix, firsts[..row], seconds)
+
+    spec before = matrix
+    for column, second in seconds {
+      invariant adds_forbids(before, matrix, [first], seconds[..column])
+
       if matrix.axis_of(first) == matrix.axis_of(second) {
         fail @mistake("a forbidden pair needs two different axes")
       }
 
       matrix.forbid(first, second)
+    }
+  }
+}
+
+spec fn adds_forbids(before: Matrix, after: Matrix, firsts: [Choice], seconds: [Choice]) -> Bool {
+  every a: Choice {
+    every b: Choice {
+      after.forbids(a, b)
+        == (before.forbids(a, b)
+          or (firsts.has(a) and seconds.has(b))
+          or (firsts.has(b) and seconds.has(a)))
     }
   }
 }
@@ -154,6 +221,12 @@ fn Statement.read_seconds(self, word: Str) -> Size {
 
 // Reads one or more choices from one axis, as in os=linux,macos.
 fn Statement.read_choices(self, matrix: Matrix, word: Str) -> List<Choice> {
+  claim if succeeds {
+    every choice: Choice {
+      result.has(choice) == (choice < matrix.values.size and names(word, matrix.labels()[choice]))
+    }
+  }
+
   (name, some(values)) = word.cut('=') else fail @mistake("expected AXIS=VALUE, not '{word}'")
   axis = matrix.find_axis(name) else fail @mistake("there's no axis '{name}'")
   values.split(',').map(value => {
