@@ -36,8 +36,27 @@ spec fn has_forbids_of(matrix: Matrix, statements: [Statement]) -> Bool {
   }
 }
 
+// The requirement is from this line, and has a choice for each of its words, in their order.
+spec fn Statement.asks_for(self, labels: [Label], requirement: Requirement) -> Bool {
+  words = @rest.bytes.word_list()
+  requirement.line == @line
+    and requirement.choices.size == words.size
+    and every at, choice in requirement.choices {
+      choice < labels.size
+        and every other, label in labels { names(words[at], label) == (other == choice) }
+    }
+}
+
+// Each require line is kept as one requirement, and there are no others.
+spec fn has_requirements_of(matrix: Matrix, statements: [Statement]) -> Bool {
+  lines = statements.filter(statement => statement.keyword == "require")
+  matrix.requirements.size == lines.size
+    and every at, line in lines { line.asks_for(matrix.labels(), matrix.requirements[at]) }
+}
+
 pub fn parse(text: Str) -> Matrix {
   claim if succeeds { has_forbids_of(result, statements_of(text)) }
+  claim if succeeds { has_requirements_of(result, statements_of(text)) }
 
   statements = statements_of(text)
   var matrix = Matrix.new()
@@ -56,6 +75,7 @@ pub fn parse(text: Str) -> Matrix {
   for at, statement in statements {
     invariant matrix.labels() == labels
     invariant has_forbids_of(matrix, statements[..at])
+    invariant has_requirements_of(matrix, statements[..at])
 
     match statement.keyword {
       "axis" => {}
@@ -175,8 +195,20 @@ spec fn adds_forbids(before: Matrix, after: Matrix, firsts: [Choice], seconds: [
 
 // require os=linux compiler=gcc
 fn Statement.read_require(self, edit matrix: Matrix) {
+  claim if succeeds {
+    matrix.requirements.last() is some(added)
+      and matrix.requirements == old matrix.requirements + [added]
+      and @asks_for(matrix.labels(), added)
+  }
+
   var choices = List<Choice>()
-  for word in @rest.words() {
+  words = @rest.words().list()
+  for at, word in words {
+    invariant choices.size == at and every done, choice in choices {
+      choice < matrix.values.size
+        and every other, label in matrix.labels() { names(words[done], label) == (other == choice) }
+    }
+
     [choice] = @read_choices(matrix, word)
       else fail @mistake("a job has one value of each axis, not '{word}'")
     axis = matrix.axis_of(choice)
