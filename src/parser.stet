@@ -1,7 +1,7 @@
 // Reads a matrix file. README.md describes the format.
 import time
 import unicode
-import ./matrix { Choice, Label, Matrix, Requirement }
+import ./matrix { Axis, Choice, Label, Matrix, Requirement }
 
 pub data Mistake { line: Int, message: Text }
 
@@ -9,6 +9,26 @@ pub data Mistake { line: Int, message: Text }
 data Statement { line: Int, keyword: Str, rest: Str }
 
 const blanks = ascii_set(" \t")
+
+// The axis has this line's name, and just its values, in their order.
+spec fn Statement.declares(self, matrix: Matrix, axis: Axis) -> Bool {
+  @rest.bytes.cut(':') is (name, some(values))
+    and axis.name == name.trim()
+    and has_values(matrix, axis, values.parts(','))
+}
+
+spec fn has_values(matrix: Matrix, axis: Axis, parts: [List<u8>]) -> Bool {
+  axis.choices.size == parts.size and every at, choice in axis.choices {
+    choice < matrix.values.size and matrix.values[choice].name == parts[at].trim()
+  }
+}
+
+// Each axis line is kept as one axis, and there are no others.
+spec fn has_axes_of(matrix: Matrix, statements: [Statement]) -> Bool {
+  lines = statements.filter(statement => statement.keyword == "axis")
+  matrix.axes.size == lines.size
+    and every at, line in lines { line.declares(matrix, matrix.axes[at]) }
+}
 
 // The word is AXIS=VALUE,VALUE,... with this choice's axis, and its value among the others.
 spec fn names(word: [u8], label: Label) -> Bool {
@@ -55,6 +75,7 @@ spec fn has_requirements_of(matrix: Matrix, statements: [Statement]) -> Bool {
 }
 
 pub fn parse(text: Str) -> Matrix {
+  claim if succeeds { has_axes_of(result, statements_of(text)) }
   claim if succeeds { has_forbids_of(result, statements_of(text)) }
   claim if succeeds { has_requirements_of(result, statements_of(text)) }
 
@@ -62,7 +83,8 @@ pub fn parse(text: Str) -> Matrix {
   var matrix = Matrix.new()
 
   // The axes are read first, so that a line may name one that's declared below it.
-  for statement in statements {
+  for at, statement in statements {
+    invariant has_axes_of(matrix, statements[..at])
     invariant every a: Choice {
       every b: Choice { not matrix.forbids(a, b) }
     }
@@ -73,7 +95,7 @@ pub fn parse(text: Str) -> Matrix {
   var timed = Set<Choice?>()
   spec labels = matrix.labels()
   for at, statement in statements {
-    invariant matrix.labels() == labels
+    invariant matrix.labels() == labels and has_axes_of(matrix, statements)
     invariant has_forbids_of(matrix, statements[..at])
     invariant has_requirements_of(matrix, statements[..at])
 
@@ -124,6 +146,13 @@ fn Statement.read_axis(self, edit matrix: Matrix) {
     every b: Choice { matrix.forbids(a, b) == (old matrix).forbids(a, b) }
   }
 
+  claim if succeeds {
+    matrix.axes.last() is some(added)
+      and matrix.axes == old matrix.axes + [added]
+      and (old matrix.values).is_prefix_of(matrix.values)
+      and @declares(matrix, added)
+  }
+
   (before, some(values)) = @rest.cut(':') else fail @mistake("expected 'axis NAME: VALUE, VALUE'")
   name = before.trim()
   if not is_axis_name(name) {
@@ -132,7 +161,12 @@ fn Statement.read_axis(self, edit matrix: Matrix) {
 
   if matrix.find_axis(name) is not none { fail @mistake("the axis {name} is declared twice") }
   axis = matrix.add_axis(name)
-  for part in values.split(',') {
+  parts = values.split(',').list()
+  for at, part in parts {
+    invariant matrix.axes.size == axis + 1 and matrix.axes[..axis] == old matrix.axes
+    invariant matrix.axes[axis].name == name and (old matrix.values).is_prefix_of(matrix.values)
+    invariant has_values(matrix, matrix.axes[axis], values.bytes.parts(',')[..at])
+
     value = part.trim()
     if value.is_empty() { fail @mistake("a value of {name} is missing") }
     if value.chars.any(c => c.is_space() or c.is_unsafe_to_print()) {
