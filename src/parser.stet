@@ -74,10 +74,39 @@ spec fn has_requirements_of(matrix: Matrix, statements: [Statement]) -> Bool {
     and every at, line in lines { line.asks_for(matrix.labels(), matrix.requirements[at]) }
 }
 
+// The time that this line gives to a choice, or with no label, to every job. It's 0 if none.
+spec fn Statement.seconds_for(self, label: Label?) -> Int {
+  words = @rest.bytes.word_list()
+  is_about_it = match label {
+    some(choice) => words.size == 2 and names(words[0], choice)
+    none => words.size == 1
+  }
+
+  if @keyword == "time" and is_about_it { seconds_in(words[words.size - 1]) } else { 0 }
+}
+
+spec fn seconds_in(word: [u8]) -> Int { (time.written_duration(word) else 0) / 1_000_000_000 }
+
+// Each time is what the lines give, and no line's time is lost to a later one.
+spec fn has_times_of(matrix: Matrix, statements: [Statement]) -> Bool {
+  matrix.base_seconds == statements.sum(statement => statement.seconds_for(none))
+    and every choice, label in matrix.labels() {
+      matrix.values[choice].extra_seconds
+        == statements.sum(statement => statement.seconds_for(label))
+    }
+}
+
+spec fn has_only_times_in(matrix: Matrix, timed: Set<Choice?>) -> Bool {
+  (timed.has(none) or matrix.base_seconds == 0) and every choice, value in matrix.values {
+    timed.has(Choice(choice)) or value.extra_seconds == 0
+  }
+}
+
 pub fn parse(text: Str) -> Matrix {
   claim if succeeds { has_axes_of(result, statements_of(text)) }
   claim if succeeds { has_forbids_of(result, statements_of(text)) }
   claim if succeeds { has_requirements_of(result, statements_of(text)) }
+  claim if succeeds { has_times_of(result, statements_of(text)) }
 
   statements = statements_of(text)
   var matrix = Matrix.new()
@@ -85,6 +114,7 @@ pub fn parse(text: Str) -> Matrix {
   // The axes are read first, so that a line may name one that's declared below it.
   for at, statement in statements {
     invariant has_axes_of(matrix, statements[..at])
+    invariant every value in matrix.values { value.extra_seconds == 0 }
     invariant every a: Choice {
       every b: Choice { not matrix.forbids(a, b) }
     }
@@ -98,6 +128,7 @@ pub fn parse(text: Str) -> Matrix {
     invariant matrix.labels() == labels and has_axes_of(matrix, statements)
     invariant has_forbids_of(matrix, statements[..at])
     invariant has_requirements_of(matrix, statements[..at])
+    invariant has_times_of(matrix, statements[..at]) and has_only_times_in(matrix, timed)
 
     match statement.keyword {
       "axis" => {}
@@ -152,6 +183,8 @@ fn Statement.read_axis(self, edit matrix: Matrix) {
       and (old matrix.values).is_prefix_of(matrix.values)
       and @declares(matrix, added)
   }
+
+  claim every value in matrix.values[(old matrix.values).size..] { value.extra_seconds == 0 }
 
   (before, some(values)) = @rest.cut(':') else fail @mistake("expected 'axis NAME: VALUE, VALUE'")
   name = before.trim()
@@ -260,15 +293,37 @@ fn Statement.read_require(self, edit matrix: Matrix) {
 // `time 5m` is for every job, and `time os=macos,windows 10m` is added for those choices.
 // `timed` has the choices that earlier lines gave a time, and none if they gave one for every job.
 fn Statement.read_time(self, edit matrix: Matrix, edit timed: Set<Choice?>) {
+  proved require @keyword == "time" and has_only_times_in(matrix, timed)
+  claim matrix.labels() == (old matrix).labels()
+  claim if succeeds {
+    has_only_times_in(matrix, timed)
+      and matrix.base_seconds == old matrix.base_seconds + @seconds_for(none)
+      and every choice, label in matrix.labels() {
+        matrix.values[choice].extra_seconds
+          == (old matrix.values)[choice].extra_seconds + @seconds_for(label)
+      }
+  }
+
   match @rest.words().list() {
     [length] => {
       matrix.base_seconds = @read_seconds(length)
       if not timed.add(none) { fail @mistake("the time for every job is given twice") }
     }
-    [word, length] => for choice in @read_choices(matrix, word) {
-      matrix.set_extra_seconds(choice, @read_seconds(length))
-      if not timed.add(choice) {
-        fail @mistake("{matrix.label(choice)} is given a time twice")
+    [word, length] => {
+      choices = @read_choices(matrix, word)
+      seconds = @read_seconds(length)
+      for at, choice in choices {
+        invariant matrix.labels() == (old matrix).labels() and has_only_times_in(matrix, timed)
+        invariant every other, value in matrix.values {
+          value.extra_seconds
+            == (old matrix.values)[other].extra_seconds
+              + if choices[..at].has(Choice(other)) { seconds } else { 0 }
+        }
+
+        matrix.set_extra_seconds(choice, seconds)
+        if not timed.add(choice) {
+          fail @mistake("{matrix.label(choice)} is given a time twice")
+        }
       }
     }
     else => fail @mistake("expected 'time LENGTH' or 'time AXIS=VALUE LENGTH'")
@@ -276,6 +331,8 @@ fn Statement.read_time(self, edit matrix: Matrix, edit timed: Set<Choice?>) {
 }
 
 fn Statement.read_seconds(self, word: Str) -> Size {
+  claim if succeeds { result == seconds_in(word) }
+
   if time.parse_duration(word) is some(length)
       and length >= 0s
       and length == length.round_down(1s) {
