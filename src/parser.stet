@@ -144,17 +144,50 @@ pub fn parse(text: Str) -> Matrix {
   matrix
 }
 
+spec fn starts_comment(line: [u8], at: Int) -> Bool {
+  0 <= at < line.size and line[at] == '#' and (at == 0 or line[at - 1] is ' ' | '\t')
+}
+
+// What comes before the line's first comment.
+spec fn code_of(line: [u8]) -> [u8] {
+  line[..range_list(0, line.size).find_where(at => starts_comment(line, at)) else line.size]
+}
+
+// The keyword is the content up to its first space or tab, and the rest is all that follows.
+spec fn Statement.is_split_from(self, content: [u8]) -> Bool {
+  opaque
+  end = content.find_where(byte => byte is ' ' | '\t') else content.size
+  @keyword == content[..end] and @rest == content[end..].trim()
+}
+
+// There's a statement for each line that has more than a comment, in order and with its number.
+spec fn are_statements_on(lines: [Str], statements: [Statement]) -> Bool {
+  (every index, line in lines {
+    code_of(line).trim().is_empty() or any statement in statements { statement.line == index + 1 }
+  })
+    and (every statement in statements {
+      lines.get(statement.line - 1) is some(line)
+        and not code_of(line).trim().is_empty()
+        and statement.is_split_from(code_of(line).trim())
+    })
+    and every at in 1..statements.size { statements[at - 1].line < statements[at].line }
+}
+
 fn statements_of(text: Str) -> List<Statement> {
+  claim are_statements_on(text.trim_prefix("\u{feff}").lines(), result)
+
   var statements = List<Statement>()
-  for index, whole_line in text.trim_prefix("\u{feff}").lines() {
+  lines = text.trim_prefix("\u{feff}").lines()
+  for index, whole_line in lines {
+    invariant are_statements_on(lines[..index], statements)
+
     content = without_comment(whole_line).trim()
     if content.is_empty() { continue }
     end = content.find_in(blanks) else content.size
-    statements.push(Statement {
-      line: index + 1,
-      keyword: content[..end],
-      rest: content[end..].trim(),
-    })
+    prove end == (content.bytes.find_where(byte => byte is ' ' | '\t') else content.size)
+    statement = Statement { line: index + 1, keyword: content[..end], rest: content[end..].trim() }
+    prove statement.is_split_from(code_of(whole_line).trim())
+    statements.push(statement)
   }
 
   statements
@@ -162,6 +195,8 @@ fn statements_of(text: Str) -> List<Statement> {
 
 // Only a # that begins a word starts a comment, so that c# can be a value.
 fn without_comment(line: Str) -> Str {
+  claim result == code_of(line)
+
   for at, byte in line.bytes {
     if byte == '#' and (at == 0 or blanks.has(line[at - 1])) { return line[..at] }
   }
