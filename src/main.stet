@@ -72,6 +72,20 @@ fn save_plan(report: Report, out: cli.File, matrix_file: cli.File) {
 }
 
 fn run(options: Options) {
+  // What's saved is the report on the file that was read, made with the options that were given.
+  claim before output.save(_, files, _) {
+    any Report.files(report) returned made {
+      files == made
+        and report.max_backtracks == options.max_backtracks
+        and report.groups.size == options.machines
+        and any parser.parse(text) returned parsed {
+          identical(report.matrix, parsed) and io.read_text returned text
+        }
+    }
+  }
+
+  claim if succeeds { output.save returned _ }
+
   matrix = read_matrix(options.matrix)
   plan = make_plan(matrix, options)
   report = Report.new(matrix, plan, options.machines)

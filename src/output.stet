@@ -13,6 +13,10 @@ pub data HoldsMatrix {}
 pub fn save(folder: Path, files: [File], matrix_file: Path) {
   // A folder is only replaced once it has been checked, and no other call changes a file.
   claim before file_trees.save_tree_with(target, _, _) { check_replaceable(target) returned _ }
+  claim before file_trees.save_tree_with(target, _, _) {
+    holds_file(target, matrix_file) returned false
+  }
+
   claim never uses files except [
     files.read,
     file_trees.save_tree_with,
@@ -40,6 +44,17 @@ fn holds_file(folder: Path, file: Path) -> Bool {
 
 // Fails unless the folder is missing, is empty or has nothing but an earlier plan.
 fn check_replaceable(folder: Path) {
+  claim if succeeds {
+    io.exists(folder) returned false or any io.walk(walked, _, _) returned entries {
+      identical(walked, folder)
+        and (entries.is_empty() or has_coverage_table(folder) returned true)
+        and every entry in entries {
+          (entry.stat.kind is :folder and is_plan_folder(entry.name))
+            or (entry.stat.kind is :file and is_plan_file(entry.name))
+        }
+    }
+  }
+
   if not io.exists(folder) { return }
   entries = io.walk(folder, name => is_plan_folder(name))
   for entry in entries {
