@@ -88,6 +88,8 @@ pub fn plan(matrix: Matrix, max_backtracks: Size) -> Plan {
     every job in result.jobs { pruning.is_needed(matrix, result.jobs, job) }
   }
 
+  claim terminates
+
   // A refusal that says "impossible" is right.
   claim if fails Refusal.no_job_possible {
     every job: Job { not matrix.allows(job) }

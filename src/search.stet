@@ -126,6 +126,7 @@ fn fill<Rank: Ordered + Plain>(
   edit effort: Effort,
   rank: fn(Draft, Choice) -> Rank,
 ) -> Outcome {
+  decreases draft.count(pick => pick is none)
   proved require is_sound(matrix, draft) and are_dead_ends(matrix, effort.dead_ends)
   proved require every dead_end in effort.dead_ends { not builds_on(dead_end, draft) }
   claim if result is :found(job) {
