@@ -21,6 +21,7 @@
   and renumber them.
 - Names and values are case-sensitive. An axis name is a letter and then letters, digits, `_`, `-`
   or `.`.
+- Lines end with LF or CR LF. A lone CR inside a line is a mistake, even in a comment.
 - A repeated axis, value or time is a mistake. A repeated `forbid` or `require` line is harmless.
 - The first job that meets a `require` line is the one that's marked as required.
 - If the search for a required job, or for a first job, gives up, there's no plan.

@@ -108,6 +108,7 @@ pub fn parse(text: Str) -> Matrix {
   claim if succeeds { has_requirements_of(result, statements_of(text)) }
   claim if succeeds { has_times_of(result, statements_of(text)) }
 
+  check_line_ends(text)
   statements = statements_of(text)
   var matrix = Matrix.new()
 
@@ -142,6 +143,15 @@ pub fn parse(text: Str) -> Matrix {
   }
 
   matrix
+}
+
+// A lone CR looks like a line break in many editors, but a comment would run on past it.
+fn check_line_ends(text: Str) {
+  index = text.lines().find_where(line => line.trim().has('\r')) else return
+  fail Mistake {
+    line: index + 1,
+    message: "a line has to end with LF or CR LF, and not with CR alone",
+  }
 }
 
 spec fn starts_comment(line: [u8], at: Int) -> Bool {

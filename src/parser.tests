@@ -28,6 +28,14 @@ test "comments, blank lines, tabs, CR LF and a byte-order mark are skipped" {
   expect labels("\u{feff}# Ours\r\n\r\n\taxis\tos : a ,b  # , c\r\n") == ["os=a", "os=b"]
 }
 
+// Many editors show a lone CR as a line break, so the user would see a rule that wasn't read.
+test "a comment can't hide a line behind a lone CR" {
+  expect complaint(
+    "{each("", "time 5m ")}# why\r{each("forbid os=linux cc=gcc", "require cc=gcc")}"
+  ) == "a line has to end with LF or CR LF, and not with CR alone"
+  expect complaint(each("# why\r", "# why\r\r\n")) == "nothing"
+}
+
 test "a value can have punctuation" {
   expect labels("axis x: c#, node:18, -DA=1, é") == ["x=c#", "x=node:18", "x=-DA=1", "x=é"]
   expect permitted("axis x: -DA=1, b\naxis y: b\nforbid x=-DA=1 y=b") == ["x=b y=b"]
