@@ -193,7 +193,8 @@ fn format_time(seconds: Seconds) -> Text {
 pub fn Report.files(self) -> List<File> {
   var files: List<File> = [File { name: coverage_file, contents: @coverage_csv() }]
   for entry in @entries {
-    files.push(File { name: "jobs/{entry.name}.json", contents: @job_json(entry) })
+    contents = "{json.pretty(json.encode(job_file(@matrix, entry)))}\n"
+    files.push(File { name: "jobs/{entry.name}.json", contents })
   }
 
   for index, group in @groups {
@@ -204,21 +205,38 @@ pub fn Report.files(self) -> List<File> {
   files
 }
 
-fn Report.job_json(self, entry: Entry) -> Text {
-  var choices = Map<Text, Text>()
-  for axis, choice in entry.job {
-    choices[@matrix.axes[axis].name] = @matrix.values[choice].name
+fn job_file(matrix: Matrix, entry: Entry) -> JobFile {
+  proved require matrix.allows(entry.job)
+  claim result.name == entry.name and result.required == entry.is_required
+  claim result.group == entry.group and result.seconds == entry.seconds
+  claim result.choices.size == matrix.axes.size and every at, axis in matrix.axes {
+    result.choices.get(axis.name) is some(value) and value == matrix.values[entry.job[at]].name
   }
 
-  file = JobFile {
+  var choices = Map<Text, Text>()
+  for axis, choice in entry.job {
+    invariant every name, _ in choices {
+      any done in 0..axis { matrix.axes[done].name == name }
+    }
+
+    invariant choices.size == axis and every done in 0..axis {
+      choices.get(matrix.axes[done].name) is some(value)
+        and value == matrix.values[entry.job[done]].name
+    }
+
+    spec names = matrix.axes.map(each_axis => each_axis.name)
+    prove every done in 0..axis { names[done] != names[axis] }
+    prove not choices.has(matrix.axes[axis].name)
+    choices[matrix.axes[axis].name] = matrix.values[choice].name
+  }
+
+  JobFile {
     name: entry.name,
     required: entry.is_required,
     group: entry.group,
     seconds: Int(entry.seconds),
     choices,
   }
-
-  "{json.pretty(json.encode(file))}\n"
 }
 
 // A choice's cell begins with its axis's name, so a spreadsheet won't run it or turn 3.10 into 3.1.
