@@ -107,6 +107,15 @@ test "the plan is written to the folder" with scenarios {
   })
 }
 
+test "unplaced pairs exit with 0, and a higher limit settles those given up" with scenarios {
+  with_matrix(samples.crowded(), () => {
+    (options, status) = each(("--max-backtracks 3", "gave-up"), ("", "impossible"))
+    expect run_command("m out {options}").exit_code == 0
+    expect read_file("out/coverage.csv") is some(table)
+      and table.contains("\ng0=s0,room=small,{status},\n")
+  })
+}
+
 test "a shorter plan leaves nothing of the one before" with scenarios {
   with_matrix(timed, () => {
     expect run_command("m out -m 2").exit_code == 0
@@ -148,6 +157,23 @@ test "someone else's files with a plan's names aren't lost" with scenarios {
     write_file("out/{name}", "file,lines,branches,functions\n")
     expect run_command("m out") == not_replaced(blamed)
     expect read_file("out/{name}") == "file,lines,branches,functions\n"
+  })
+}
+
+test "a file isn't replaced by the folder" with scenarios {
+  with_matrix(small, () => {
+    write_file("out", "mine")
+    expect run_command("m out") == refusal(3, "out: it isn't a folder")
+    expect read_file("out") == "mine"
+  })
+}
+
+test "a folder with a plan file's name isn't lost" with scenarios {
+  with_matrix(small, () => {
+    expect run_command("m out").exit_code == 0
+    write_file("out/jobs/job-009.json/notes", "mine")
+    expect run_command("m out") == not_replaced("jobs/job-009.json")
+    expect read_file("out/jobs/job-009.json/notes") == "mine"
   })
 }
 

@@ -3,9 +3,11 @@ import ./parser
 import ./planner
 import ./samples { Sample, any_has_all }
 
-fn report_for(text: Str, max_backtracks: Size = 1000) -> Report {
+type FewMachines = Int where 1 <= it <= 5
+
+fn report_for(text: Str, max_backtracks: Size = 1000, machines: MachineCount = 2) -> Report {
   matrix = parser.parse(text)
-  Report.new(matrix, planner.plan(matrix, max_backtracks), 2)
+  Report.new(matrix, planner.plan(matrix, max_backtracks), machines)
 }
 
 test "times are short" {
@@ -40,6 +42,12 @@ test "one job and one pair are singular" {
 fn Report.file(self, name: Str) -> Text {
   file = @files().first_where(file => file.name == name) else panic("no such file")
   file.contents
+}
+
+fn Report.job_files(self) -> List<JobFile> {
+  @files()
+    .filter(file => file.name.starts_with("jobs/"))
+    .map(file => json.decode<JobFile>(file.contents))
 }
 
 test "there's a file for each job and each group, and the table" {
@@ -83,9 +91,7 @@ test "the table says why a pair is unplaced" {
 test "the files, read back, keep every rule" (sample: Sample) {
   if not sample.has_plan() { return }
   report = report_for("{sample.file()}time 1m\ntime a0=v0 7m")
-  job_files = report.files()
-    .filter(file => file.name.starts_with("jobs/"))
-    .map(file => json.decode<JobFile>(file.contents))
+  job_files = report.job_files()
   jobs = job_files.map(file => file.choices.map((axis, value) => "{axis}={value}"))
   possible = sample.possible_jobs()
   pairs = sample.permitted_pairs()
@@ -118,4 +124,53 @@ test "the files, read back, keep every rule" (sample: Sample) {
       expect pairs.any(pair => any_has_all(jobs, pair) and not any_has_all(others, pair))
     }
   }
+}
+
+// With no backtracks allowed, some searches give up.
+test "the summary says just what the files say" (
+  sample: Sample,
+  lengths: [u16; 4],
+  machines: FewMachines,
+  is_patient: Bool,
+) {
+  var text = sample.file()
+  for at, label in sample.axes().flatten() { text.add("time {label} {lengths[at % 4]}s\n") }
+  report = report_for(text, if is_patient { 1000 } else { 0 }, machines) catch _ {
+    expect not (is_patient and sample.has_plan())
+    return
+  }
+
+  jobs = report.job_files()
+  axes = List.filled_by(sample.axes().size, axis => "a{axis}")
+  var lines: List<Text> = ["job group time {axes.join(" ")}"]
+  for job in jobs {
+    values = job.choices.values().join(" ")
+    mark = if job.required { " (required)" } else { "" }
+    lines.push("{job.name} {job.group} {format_time(job.seconds)} {values}{mark}")
+  }
+
+  lines += ["", "group jobs time"]
+  for group in 1..=machines {
+    own = jobs.filter(job => job.group == group)
+    expect report.file("groups/group-{group}.txt") == own.map(job => "{job.name}\n").join("")
+    lines.push("{group} {own.size} {format_time(own.sum(job => job.seconds))}")
+  }
+
+  rows = report.file("coverage.csv").lines()[1..].map(line => line.split(',').map(cell => "{cell}"))
+  unplaced = rows.filter(row => row[2] != "covered")
+  if not unplaced.is_empty() { lines += ["", "couldn't place:"] }
+  for row in unplaced {
+    lines.push(
+      "{row[0]} {row[1]} " + match row[2] {
+        "impossible" => "every job with both has a forbidden pair"
+        else => "the search gave up: try a larger --max-backtracks"
+      }
+    )
+  }
+
+  subject = jobs.size.with_noun("job covers", "jobs cover")
+  pairs = rows.size.with_noun("permitted pair", "permitted pairs")
+  lines += ["", "{subject} {rows.size - unplaced.size} of {pairs}."]
+  expect report.summary().lines().map(line => line.words().list().join(" ")) == lines
+  expect report.files().size == 1 + jobs.size + machines
 }

@@ -20,3 +20,12 @@ code=0
 [ "$code" -eq 3 ]
 grep -q 'it holds groups/group-4.txt' error
 [ -L plan/groups/group-4.txt ]
+
+# The folder itself can't be a link, even to an earlier plan.
+ln -s again link
+code=0
+"$PROGRAM" "$example" link 2> error || code=$?
+[ "$code" -eq 3 ]
+grep -q "it's a link" error
+[ -L link ]
+[ "$(ls again/groups | wc -l)" -eq 3 ]
