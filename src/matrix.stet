@@ -195,8 +195,6 @@ pub fn Matrix.permitted_pairs(self) -> List<Pair> {
         pairs.has(pair) == (@permits(pair) and (pair.first, pair.second) < (first, second))
       }
 
-      invariant has_no_repeats(pairs)
-
       if @axis_of(first) != @axis_of(second) and not @forbidden[first][second] {
         pairs.push(Pair { first, second })
       }

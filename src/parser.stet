@@ -196,7 +196,6 @@ fn statements_of(text: Str) -> List<Statement> {
     end = content.find_in(blanks) else content.size
     prove end == (content.bytes.find_where(byte => byte is ' ' | '\t') else content.size)
     statement = Statement { line: index + 1, keyword: content[..end], rest: content[end..].trim() }
-    prove statement.is_split_from(code_of(whole_line).trim())
     statements.push(statement)
   }
 

@@ -90,7 +90,6 @@ fn place(matrix: Matrix, plan: Plan, pair: Pair, holders: [Size]) -> Placement {
   jobs = holders.filter(at => plan.jobs[at][axis] == pair.second)
   if not jobs.is_empty() { return :covered(jobs) }
   prove every job in plan.jobs { not has_pair(job, pair) }
-  prove count_with(plan.jobs, pair.first, pair.second) == 0
   if plan.abandoned.has(pair) { :gave_up } else { :impossible }
 }
 
@@ -112,7 +111,6 @@ pub proof fn lone_pair_gives_own_row(
   } by {
     pair = Pair { first: min(first, second), second: max(first, second) }
     prove matrix.permits(pair) and has_pair(jobs[at], pair)
-    prove every other in 0..jobs.size { other == at or not has_pair(jobs[other], pair) }
     if rows.first_where(row => row.pair == pair) is some(row) {
       names_the_only_holder(matrix, jobs, limit, row, at)
     }
@@ -125,8 +123,5 @@ proof fn names_the_only_holder(matrix: Matrix, jobs: [Job], limit: Size, row: Ro
   require every other in 0..jobs.size { other == at or not has_pair(jobs[other], row.pair) }
   claim row.placement is :covered(named) and named.size == 1 and named[0] == at
 
-  if row.placement is :covered(named) {
-    prove named[0] == at
-    prove if named.size > 1 { named[1] == at }
-  }
+  if row.placement is :covered(named) { prove named[0] == at }
 }

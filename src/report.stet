@@ -2,7 +2,6 @@
 import csv
 import json { Json }
 import unicode { Align }
-import ./coverage { is_alone_with_a_pair }
 import ./groups { Group, MachineCount }
 import ./matrix { Job, Matrix, Requirement, Seconds, has_no_repeats }
 import ./placements { Row }
@@ -89,9 +88,7 @@ pub fn Report.new(take matrix: Matrix, plan: Plan, machines: MachineCount) -> Re
 }
 
 fn job_name(at: Int) -> Text {
-  claim result.size >= 4 and parsed_int(result.bytes[4..]) == at + 1 by {
-    int_reads_back(at + 1, 3)
-  }
+  claim result.size >= 4 and parsed_int(result.bytes[4..]) == at + 1
 
   "job-{(at + 1).zero_pad(3)}"
 }
@@ -126,8 +123,6 @@ proof fn unmarked_job_has_own_row(matrix: Matrix, plan: Plan, rows: [Row], at: I
   }
 
   claim placements.has_own_row(rows, at)
-
-  prove is_alone_with_a_pair(plan.jobs, plan.jobs[at])
 
   placements.lone_pair_gives_own_row(matrix, plan.jobs, plan.max_backtracks, rows, at)
 }
@@ -224,9 +219,6 @@ fn job_file(matrix: Matrix, entry: Entry) -> JobFile {
         and value == matrix.values[entry.job[done]].name
     }
 
-    spec names = matrix.axes.map(each_axis => each_axis.name)
-    prove every done in 0..axis { names[done] != names[axis] }
-    prove not choices.has(matrix.axes[axis].name)
     choices[matrix.axes[axis].name] = matrix.values[choice].name
   }
 

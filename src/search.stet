@@ -112,6 +112,8 @@ pub fn complete<Rank: Ordered + Plain>(
   }
 
   outcome = fill(matrix, edit draft, edit effort, rank)
+
+  // The dead ends that this search ran into are the ones that show it was too hard.
   prove if outcome is :gave_up { is_too_hard(matrix, wanted, max_backtracks) } by {
     dead_ends_show_too_hard(matrix, wanted, max_backtracks, DeadEnds { drafts: effort.dead_ends })
   }
