@@ -10,11 +10,14 @@
 1. No job has two choices that I said can't go together, and each has one choice from every axis.
 2. Every job that I insisted on is there. If one can't be built, I'm told so and get no plan.
 3. Each permitted pair is either in a job that the coverage table names, or is listed as unplaced.
-   It's called impossible only if no job at all could hold it.
-4. No job is wasted: removing any optional job would lose a covered pair.
+   It's called impossible only if no job at all could hold it, and given up only if its search used
+   up `--max-backtracks`. The table lists no pair twice, and no row names a job twice.
+4. No job is wasted: removing any optional job would lose a covered pair. A job is optional unless
+   it's marked as required.
 5. Every job runs on exactly one machine, and no machine has more work than another by more than
    one job's time.
 6. The output folder holds one whole plan, never a mix of two, and my own files aren't lost to it.
+7. The plan is for the matrix that I wrote: no line of it is dropped, and none says more than I did.
 
 ## Other rules
 - The same matrix and options always give the same plan. Any edit to the matrix may change every job
@@ -24,6 +27,8 @@
 - Lines end with LF or CR LF. A lone CR inside a line is a mistake, even in a comment.
 - A repeated axis, value or time is a mistake. A repeated `forbid` or `require` line is harmless.
 - The first job that meets a `require` line is the one that's marked as required.
+- A search may back out of `--max-backtracks` dead ends, and gives up at the next. One that its
+  latest choice had no part in isn't counted. Each search has the whole limit to itself.
 - If the search for a required job, or for a first job, gives up, there's no plan.
 - Times are whole seconds, and 0 where none is given. They balance the groups, and otherwise only
   break ties between choices that cover as much.

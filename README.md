@@ -67,26 +67,58 @@ file, and 3 if the output can't be written.
 
 ## What's proved, and what's tested
 
-These are proved for every matrix, from when it has been read until the plan is put into text:
+These are proved for every matrix, from its text until the plan is put into text.
 
-- Each job has one choice from every axis, and no forbidden pair.
-- Every required job is present. If a matrix or a required job is refused as ruled out, it is.
-- Each permitted pair has a row in the table. A covered pair names just the jobs that have it, an
-  unplaced one is in no job of the plan, and an impossible one couldn't be in any job at all.
-- Each job is the only one that has some pair, or the only one that meets some `require` line.
-- Each job is in exactly one group. No group takes longer than another would with any one of the
-  first group's jobs added.
+Of a matrix file that's accepted:
 
-It's also proved that the folder is replaced only after the check of its contents has passed.
+- No line is skipped, unless it's blank or a comment.
+- The axes and their values are just those of the `axis` lines.
+- Two choices are forbidden together if a `forbid` line names them, and not otherwise.
+- Each `require` line is kept, with just the choices that it names.
+- The times are those that the `time` lines give, and 0 where they give none.
+
+Of the plan:
+
+- Each job has one choice from every axis, and no forbidden pair. No two jobs have the same name.
+- Every `require` line is met by a job that's marked as required. The marked jobs are just those
+  that are the first to meet some line.
+- Each unmarked job is the only one named in some row of the table, so removing it would lose that
+  pair. A marked job is the only one that has some pair, or that meets some `require` line.
+- The table has exactly one row for each permitted pair, and no others. A covered pair names just
+  the jobs that have it, once each. An unplaced one is in no job of the plan, and an impossible one
+  couldn't be in any job at all.
+- A pair is `gave-up` only if its search ran into more than `--max-backtracks` different dead ends.
+  A dead end is a part of a job that has no forbidden pair yet, but can't be finished without one.
+  The same goes for giving up on a required job or a first job.
+- If a matrix or a required job is refused as ruled out, it is.
+- A job's time is the time for every job, plus that of each of its choices.
+- There are as many groups as `--machines` says. Each job is in exactly one, and has its number.
+  A group's time is the sum of its jobs' times, and no group takes longer than another would with
+  any one of the first group's jobs added.
+- Planning always ends. The proof doesn't say how soon.
+
+Of saving it:
+
+- The files that are handed over to be saved come from that plan, for the text that was read and
+  the options that were given. The record for a job's file has that job's name, mark, group, time
+  and choices.
+- The folder is replaced only after a check that the matrix isn't in it, and that it was missing,
+  was empty, or listed only a plan's names and had a plan's table. What counts as those, and where
+  the matrix is, are only tested.
 
 These are only tested:
 
-- Reading the matrix, adding up a job's time, labeling a job as required and with its group, and the
-  text of the summary and the files. Small generated matrices are compared with trying every
-  combination.
-- That the search ends and seldom gives up, and that plans are short. They aren't always the
-  shortest: 13 axes of 3 values take 20 jobs or fewer, where 15 would do.
+- That a correct matrix is accepted, and that one with a mistake is refused, such as a misspelled
+  keyword or value, or a `forbid` line with three words.
+- Reading the command line, and the exit codes and messages.
+- The text of the summary and the files, and the files' names. For small generated matrices, the
+  files are read back and compared with trying every combination, and the summary with the files.
+- That the search seldom gives up, and that plans are short. They aren't always the shortest:
+  13 axes of 3 values take 20 jobs or fewer, where 15 would do.
 - That the check of the folder tells your files from a plan's, and that a crash, a failing disk or
   a second run leaves the old plan or the new one.
 - Size. 50 axes of 10 values take about a second, and 30 axes of 30 values about 13 seconds.
   Thousands of tangled forbidden pairs can take minutes, since each pair may need a long search.
+
+It isn't proved that the program never crashes. Indexes and sums are checked at run time, where a
+bad one would stop it.
