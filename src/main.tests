@@ -81,6 +81,32 @@ test "a matrix with no job is refused" with scenarios {
   })
 }
 
+// The only job has `ok` on every axis. With the values in this order and no backtracking, the
+// search for a first job finds it, and the search for each of its pairs goes astray.
+const one_lucky_job = """
+  axis x0: a, b, c, ok
+  axis y0: ok, b, c, a
+  axis x1: a, ok, c, b
+  axis y1: a, b, c, ok
+  axis x2: ok, c, b, a
+  axis y2: c, a, b, ok
+  forbid x0=a,b,c y0=ok,a,b,c
+  forbid x1=a,b,c y1=ok,a,b,c
+  forbid x2=a,b,c y2=ok,a,b,c
+  forbid x0=ok y0=a,b,c
+  forbid x1=ok y1=a,b,c
+  forbid x2=ok y2=a,b,c
+  """
+
+test "a plan has a job, even if the search gives up on every pair" with scenarios {
+  with_matrix(one_lucky_job, () => {
+    run = run_command("m out --max-backtracks 0")
+    expect run.exit_code == 0
+    expect run.stdout.lines().last() == "1 job covers 15 of 195 permitted pairs."
+    expect read_file("out/groups/group-1.txt") == "job-001\n"
+  })
+}
+
 test "a required job that can't be built is refused, with the choices to blame" with scenarios {
   with_matrix("{small}axis db: pg, my\nrequire cc=msvc db=pg os=linux", () => {
     expect run_command("m out")
