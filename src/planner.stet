@@ -19,6 +19,7 @@ pub data Plan {
 // What the report relies on.
 pub spec fn Plan.is_for(self, matrix: Matrix) -> Bool {
   are_allowed(matrix, @jobs)
+    and (matrix.axes.size < 2 or not @jobs.is_empty())
     and are_too_hard(matrix, @abandoned, @max_backtracks)
     and (every requirement in matrix.requirements { requirement.count_in(@jobs) > 0 })
     and (every job in @jobs { pruning.is_needed(matrix, @jobs, job) })
@@ -70,6 +71,7 @@ spec fn is_too_hard_to_meet(matrix: Matrix, line: Int, max_backtracks: Size) -> 
 
 // The same matrix always gives the same plan. `max_backtracks` limits each search for one job.
 pub fn plan(matrix: Matrix, max_backtracks: Size) -> Plan {
+  claim if succeeds and matrix.axes.size >= 2 { not result.jobs.is_empty() }
   claim if succeeds {
     every job in result.jobs { matrix.allows(job) }
   }

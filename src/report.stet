@@ -19,6 +19,9 @@ pub type Report {
   claim every entry in @entries { @matrix.allows(entry.job) }
   claim placements.is_table_of(@matrix, jobs_of(@entries), @max_backtracks, @rows)
 
+  // A build with no jobs would look like one that passed.
+  claim @matrix.axes.size < 2 or not @entries.is_empty()
+
   // Each `require` line has a job that's marked as required, and no other job is marked.
   claim every requirement in @matrix.requirements {
     any entry in @entries { entry.is_required and requirement.is_met_by(entry.job) }
