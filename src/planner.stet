@@ -116,15 +116,19 @@ pub fn plan(matrix: Matrix, max_backtracks: Size) -> Plan {
   add_required_jobs(matrix, edit coverage, max_backtracks, edit rng)
 
   // Without this, a matrix that has no job would be searched again for each of its pairs.
-  if coverage.jobs.is_empty() {
-    match find_job(matrix, coverage, [], max_backtracks, edit rng) {
-      :found(_) => {}
+  spare: Job = coverage.jobs.first()
+    else match find_job(matrix, coverage, [], max_backtracks, edit rng) {
+      :found(job) => job
       :impossible(_) => fail Refusal.no_job_possible
       :gave_up => fail Refusal.no_job_found
     }
-  }
 
   abandoned = cover_pairs(matrix, edit coverage, max_backtracks, edit rng)
+
+  // Every later search may have given up. If the spare adds no pair, it's the first to be pruned.
+  coverage.add(spare)
+  spec added = coverage.jobs[coverage.jobs.size - 1]
+  prove if matrix.axes.size >= 2 { count_with(coverage.jobs, added[0], added[1]) > 0 }
   pruning.prune(matrix, edit coverage)
   Plan { jobs: coverage.jobs, abandoned, max_backtracks }
 }
