@@ -49,6 +49,13 @@ test "a pair whose search gave up is noted, and the others are still covered" {
   expect plan(matrix, 1000).abandoned.is_empty()
 }
 
+// The small room never gets covered, so the search is drawn to it whichever pair it's placing.
+test "a tangle in other axes doesn't cost a pair that no rule is about" {
+  matrix = parser.parse(samples.uniform(2, 12) + samples.crowded())
+  jobs = plan(matrix, 3).jobs
+  expect Set.of(jobs.map(job => (job[0], job[1]))).size == 12 * 12
+}
+
 test "requirements that one job can meet share it" {
   full = "require a0=v1 a1=v2 a2=v0\n"
   jobs = jobs_for("{samples.uniform(3, 3)}require a1=v2\n{full}{full}")
