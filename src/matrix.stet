@@ -93,6 +93,15 @@ pub spec fn Matrix.permits(self, pair: Pair) -> Bool {
     and not @forbids(pair.first, pair.second)
 }
 
+// The choice isn't forbidden with any other.
+pub spec fn Matrix.is_free(self, choice: Choice) -> Bool {
+  every other: Choice { not @forbids(choice, other) }
+}
+
+pub spec fn Matrix.is_free_pair(self, pair: Pair) -> Bool {
+  @permits(pair) and @is_free(pair.first) and @is_free(pair.second)
+}
+
 // Some job, in the plan or not, could have both of the pair's choices.
 pub spec fn Matrix.has_room_for(self, pair: Pair) -> Bool {
   any job: Job {

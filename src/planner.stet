@@ -20,6 +20,7 @@ pub data Plan {
 pub spec fn Plan.is_for(self, matrix: Matrix) -> Bool {
   are_allowed(matrix, @jobs)
     and (matrix.axes.size < 2 or not @jobs.is_empty())
+    and covers_free_pairs(matrix, @jobs)
     and are_too_hard(matrix, @abandoned, @max_backtracks)
     and (every requirement in matrix.requirements { requirement.count_in(@jobs) > 0 })
     and (every job in @jobs { pruning.is_needed(matrix, @jobs, job) })
@@ -36,6 +37,12 @@ pub type Refusal =
 
 spec fn are_allowed(matrix: Matrix, jobs: [Job]) -> Bool {
   every job in jobs { matrix.allows(job) }
+}
+
+spec fn covers_free_pairs(matrix: Matrix, jobs: [Job]) -> Bool {
+  every pair: Pair {
+    if matrix.is_free_pair(pair) { count_with(jobs, pair.first, pair.second) > 0 }
+  }
 }
 
 spec fn are_too_hard(matrix: Matrix, pairs: Set<Pair>, max_backtracks: Size) -> Bool {
@@ -72,6 +79,7 @@ spec fn is_too_hard_to_meet(matrix: Matrix, line: Int, max_backtracks: Size) -> 
 // The same matrix always gives the same plan. `max_backtracks` limits each search for one job.
 pub fn plan(matrix: Matrix, max_backtracks: Size) -> Plan {
   claim if succeeds and matrix.axes.size >= 2 { not result.jobs.is_empty() }
+  claim if succeeds { covers_free_pairs(matrix, result.jobs) }
   claim if succeeds {
     every job in result.jobs { matrix.allows(job) }
   }

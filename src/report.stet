@@ -22,6 +22,11 @@ pub type Report {
   // A build with no jobs would look like one that passed.
   claim @matrix.axes.size < 2 or not @entries.is_empty()
 
+  // However tangled the other axes are, two choices that no rule is about meet in some job.
+  claim every row in @rows {
+    if @matrix.is_free_pair(row.pair) { row.placement is :covered(_) }
+  }
+
   // Each `require` line has a job that's marked as required, and no other job is marked.
   claim every requirement in @matrix.requirements {
     any entry in @entries { entry.is_required and requirement.is_met_by(entry.job) }
