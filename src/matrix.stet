@@ -192,6 +192,25 @@ pub fn Matrix.label(self, choice: Choice) -> Text {
   "{@axes[@axis_of(choice)].name}={@values[choice].name}"
 }
 
+// The job with the pair's choices in place of its own, unless that would make a forbidden pair.
+pub fn Matrix.swap_in(self, job: Job, pair: Pair) -> Job? {
+  proved require @allows(job) and @permits(pair)
+  claim if result is some(swapped) {
+    @allows(swapped) and swapped.has(pair.first) and swapped.has(pair.second)
+  } else {
+    not @is_free_pair(pair)
+  }
+
+  var swapped = job
+  swapped[@axis_of(pair.first)] = pair.first
+  swapped[@axis_of(pair.second)] = pair.second
+  if swapped.any(other => @forbidden[pair.first][other] or @forbidden[pair.second][other]) {
+    return none
+  }
+
+  swapped
+}
+
 // The permitted pairs, in the order that their choices were declared.
 pub fn Matrix.permitted_pairs(self) -> List<Pair> {
   claim every pair: Pair { result.has(pair) == @permits(pair) }

@@ -24,9 +24,7 @@ pub spec fn Plan.is_for(self, matrix: Matrix) -> Bool {
     and are_too_hard(matrix, @abandoned, @max_backtracks)
     and (every requirement in matrix.requirements { requirement.count_in(@jobs) > 0 })
     and (every job in @jobs { pruning.is_needed(matrix, @jobs, job) })
-    and every pair: Pair {
-      if matrix.permits(pair) { is_settled(matrix, @jobs, @abandoned, pair) }
-    }
+    and are_settled(matrix, @jobs, @abandoned)
 }
 
 pub type Refusal =
@@ -56,6 +54,12 @@ spec fn is_settled(matrix: Matrix, jobs: [Job], abandoned: Set<Pair>, pair: Pair
   count_with(jobs, pair.first, pair.second) > 0
     or abandoned.has(pair)
     or not matrix.has_room_for(pair)
+}
+
+spec fn are_settled(matrix: Matrix, jobs: [Job], abandoned: Set<Pair>) -> Bool {
+  every pair: Pair {
+    if matrix.permits(pair) { is_settled(matrix, jobs, abandoned, pair) }
+  }
 }
 
 // The requirement on this line has these choices, and no job can have them all.
@@ -88,11 +92,7 @@ pub fn plan(matrix: Matrix, max_backtracks: Size) -> Plan {
     every requirement in matrix.requirements { requirement.count_in(result.jobs) > 0 }
   }
 
-  claim if succeeds {
-    every pair: Pair {
-      if matrix.permits(pair) { is_settled(matrix, result.jobs, result.abandoned, pair) }
-    }
-  }
+  claim if succeeds { are_settled(matrix, result.jobs, result.abandoned) }
 
   claim if succeeds {
     every job in result.jobs { pruning.is_needed(matrix, result.jobs, job) }
@@ -133,12 +133,23 @@ pub fn plan(matrix: Matrix, max_backtracks: Size) -> Plan {
 
   abandoned = cover_pairs(matrix, edit coverage, max_backtracks, edit rng)
 
-  // Every later search may have given up. If the spare adds no pair, it's the first to be pruned.
+  // Every later search may have given up. If the spare adds no pair, it's pruned.
   coverage.add(spare)
   spec added = coverage.jobs[coverage.jobs.size - 1]
+  cover_by_swapping(matrix, edit coverage, abandoned)
   prove if matrix.axes.size >= 2 { count_with(coverage.jobs, added[0], added[1]) > 0 }
+  spec all = coverage.jobs
   pruning.prune(matrix, edit coverage)
+  prove covers_free_pairs(matrix, coverage.jobs) by {
+    pruning_keeps_free_pairs(matrix, all, coverage.jobs)
+  }
+
   Plan { jobs: coverage.jobs, abandoned, max_backtracks }
+}
+
+proof fn pruning_keeps_free_pairs(matrix: Matrix, all: [Job], kept: [Job]) {
+  require covers_free_pairs(matrix, all), pruning.loses_nothing(matrix, all, kept)
+  claim covers_free_pairs(matrix, kept)
 }
 
 fn add_required_jobs(matrix: Matrix, edit coverage: Coverage, max_backtracks: Size, edit rng: Rng) {
@@ -187,11 +198,9 @@ fn cover_pairs(
 ) -> Set<Pair> {
   proved require are_allowed(matrix, coverage.jobs)
   claim are_allowed(matrix, coverage.jobs) and (old coverage.jobs).is_prefix_of(coverage.jobs)
-  claim every pair: Pair {
-    if matrix.permits(pair) { is_settled(matrix, coverage.jobs, result, pair) }
-  }
-
+  claim are_settled(matrix, coverage.jobs, result)
   claim are_too_hard(matrix, result, max_backtracks)
+  claim every pair in result { matrix.permits(pair) }
 
   var abandoned = Set<Pair>()
   pairs = widest_first(matrix)
@@ -210,12 +219,53 @@ fn cover_pairs(
   abandoned
 }
 
+// A search can get lost in axes that have nothing to do with its pair, since it's drawn to the
+// choices that no job has yet. A job that's already built shows a way through them.
+fn cover_by_swapping(matrix: Matrix, edit coverage: Coverage, abandoned: Set<Pair>) {
+  proved require are_allowed(matrix, coverage.jobs) and not coverage.jobs.is_empty()
+  proved require every pair in abandoned { matrix.permits(pair) }
+  proved require are_settled(matrix, coverage.jobs, abandoned)
+  claim are_allowed(matrix, coverage.jobs) and (old coverage.jobs).is_prefix_of(coverage.jobs)
+  claim are_settled(matrix, coverage.jobs, abandoned) and covers_free_pairs(matrix, coverage.jobs)
+
+  // Any job has room for a free pair, so one that isn't covered yet is among those abandoned.
+  prove every pair: Pair {
+    if matrix.is_free_pair(pair) { matrix.has_room_for(pair) }
+  } by {
+    if matrix.is_free_pair(pair) { prove matrix.swap_in(coverage.jobs[0], pair) is not none }
+  }
+
+  pairs = abandoned.keys()
+  for at, pair in pairs {
+    invariant are_allowed(matrix, coverage.jobs) and (old coverage.jobs).is_prefix_of(coverage.jobs)
+    invariant every done in pairs[..at] {
+      if matrix.is_free_pair(done) { count_with(coverage.jobs, done.first, done.second) > 0 }
+    }
+
+    if coverage.covers(pair.first, pair.second) { continue }
+    if swap_into_any(matrix, coverage.jobs, pair) is some(job) { coverage.add(job) }
+  }
+}
+
+fn swap_into_any(matrix: Matrix, jobs: [Job], pair: Pair) -> Job? {
+  proved require are_allowed(matrix, jobs) and matrix.permits(pair)
+  claim if result is some(job) {
+    matrix.allows(job) and job.has(pair.first) and job.has(pair.second)
+  } else {
+    jobs.is_empty() or not matrix.is_free_pair(pair)
+  }
+
+  for job in jobs {
+    if matrix.swap_in(job, pair) is some(swapped) { return swapped }
+  }
+
+  none
+}
+
 // The permitted pairs. Those of the widest axes come first, since they need the most jobs, and
 // narrower axes can be covered along the way.
 fn widest_first(matrix: Matrix) -> List<Pair> {
-  claim every pair: Pair {
-    if matrix.permits(pair) { result.has(pair) }
-  }
+  claim every pair: Pair { result.has(pair) == matrix.permits(pair) }
 
   var pairs = matrix.permitted_pairs()
   pairs.sort_by_int(pair => -(axis_width(matrix, pair.first) * axis_width(matrix, pair.second)))

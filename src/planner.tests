@@ -56,6 +56,13 @@ test "a tangle in other axes doesn't cost a pair that no rule is about" {
   expect Set.of(jobs.map(job => (job[0], job[1]))).size == 12 * 12
 }
 
+test "a pair that was given up goes into any job that can take it" {
+  matrix = parser.parse("{samples.uniform(3, 2)}forbid a0=v1 a2=v0\nforbid a1=v1 a2=v0")
+  pair = Pair { first: 1, second: 3 }
+  expect swap_into_any(matrix, [[0, 2, 4]], pair) is none
+  expect swap_into_any(matrix, [[0, 2, 4], [0, 2, 5]], pair) == [1, 3, 5]
+}
+
 test "requirements that one job can meet share it" {
   full = "require a0=v1 a1=v2 a2=v0\n"
   jobs = jobs_for("{samples.uniform(3, 3)}require a1=v2\n{full}{full}")
