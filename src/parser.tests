@@ -36,6 +36,11 @@ test "a comment can't hide a line behind a lone CR" {
   expect complaint(each("# why\r", "# why\r\r\n")) == "nothing"
 }
 
+test "a comment can't hide a line behind a Unicode line separator" {
+  expect complaint("# why\u{2028}forbid os=linux cc=gcc")
+    == "a line has to end with LF or CR LF, and not with U+2028"
+}
+
 test "a value can have punctuation" {
   expect labels("axis x: c#, node:18, -DA=1, é") == ["x=c#", "x=node:18", "x=-DA=1", "x=é"]
   expect permitted("axis x: -DA=1, b\naxis y: b\nforbid x=-DA=1 y=b") == ["x=b y=b"]
