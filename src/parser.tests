@@ -41,6 +41,38 @@ test "a comment can't hide a line behind a Unicode line separator" {
     == "a line has to end with LF or CR LF, and not with U+2028"
 }
 
+// All that Unicode counts as the end of a line.
+const line_ends: List<Text> = [
+  "\n",
+  "\r\n",
+  "\r",
+  "\u{b}",
+  "\u{c}",
+  "\u{85}",
+  "\u{2028}",
+  "\u{2029}",
+]
+
+test "however its lines end, a file is read as it looks, or refused" (comments: [Bool; 5]) {
+  lines = every_kind_of_line.lines()
+  odd_line = each(0..lines.size)
+  odd_end = each(line_ends)
+  var text = ""
+  for at, line in lines {
+    text.add("{line}{if comments[at] { " # why" } else { "" }}")
+    text.add(if at == odd_line { odd_end } else { "\n" })
+  }
+
+  found = parse(text) catch mistake {
+    expect mistake.line == odd_line + 1 and not odd_end.ends_with("\n")
+    return
+  }
+
+  meant = parse(every_kind_of_line)
+  expect found.values == meant.values and found.forbidden == meant.forbidden
+  expect found.requirements == meant.requirements
+}
+
 test "a value can have punctuation" {
   expect labels("axis x: c#, node:18, -DA=1, é") == ["x=c#", "x=node:18", "x=-DA=1", "x=é"]
   expect permitted("axis x: -DA=1, b\naxis y: b\nforbid x=-DA=1 y=b") == ["x=b y=b"]
