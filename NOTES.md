@@ -24,7 +24,8 @@
   and renumber them.
 - Names and values are case-sensitive. An axis name is a letter and then letters, digits, `_`, `-`
   or `.`.
-- Lines end with LF or CR LF. A lone CR inside a line is a mistake, even in a comment.
+- Lines end with LF or CR LF. Any other line end inside a line is a mistake, even in a comment:
+  a lone CR, VT, FF, U+0085, U+2028 or U+2029.
 - A repeated axis, value or time is a mistake. A repeated `forbid` or `require` line is harmless.
 - The first job that meets a `require` line is the one that's marked as required.
 - A search may back out of `--max-backtracks` dead ends, and gives up at the next. One that its

@@ -145,14 +145,19 @@ pub fn parse(text: Str) -> Matrix {
   matrix
 }
 
-// A lone CR looks like a line break in many editors, but a comment would run on past it.
+// The other line ends look like a line break in many editors, but a comment would run on past them.
 fn check_line_ends(text: Str) {
-  index = text.lines().find_where(line => line.trim().has('\r')) else return
-  fail Mistake {
-    line: index + 1,
-    message: "a line has to end with LF or CR LF, and not with CR alone",
+  for index, line in text.lines() {
+    end = unicode.trim(line).chars.first_where(c => is_line_end(c)) else continue
+    name: Text = if end == '\r' { "CR alone" } else { "U+{Int(end).hex(4).upper_ascii()}" }
+    fail Mistake {
+      line: index + 1,
+      message: "a line has to end with LF or CR LF, and not with {name}",
+    }
   }
 }
+
+fn is_line_end(c: Char) -> Bool { c is '\n'..='\r' | '\u{85}' | '\u{2028}' | '\u{2029}' }
 
 spec fn starts_comment(line: [u8], at: Int) -> Bool {
   0 <= at < line.size and line[at] == '#' and (at == 0 or line[at - 1] is ' ' | '\t')
