@@ -177,6 +177,16 @@ test "a file that was added to a plan isn't lost" with scenarios {
   })
 }
 
+test "a job or a group that was added by hand isn't lost" with scenarios {
+  name = each("jobs/job-004.json", "jobs/job-1.json", "groups/group-2024.txt")
+  with_matrix(small, () => {
+    expect run_command("m out").exit_code == 0
+    write_file("out/{name}", "mine")
+    expect run_command("m out") == not_replaced(name)
+    expect read_file("out/{name}") == "mine"
+  })
+}
+
 test "someone else's files with a plan's names aren't lost" with scenarios {
   (name, blamed) = each(("coverage.csv", "coverage.csv"), ("jobs/job-1.json", "jobs"))
   with_matrix(small, () => {
