@@ -1,6 +1,7 @@
 // These tests run the real main on a simulated machine.
 import server/scenarios {
-  CommandResult, check_all_or_nothing, check_concurrent, read_file, run_command, write_file,
+  CommandResult, check_all_or_nothing, check_concurrent, read_file, remove_file, run_command,
+  write_file,
 }
 import ./samples
 
@@ -184,6 +185,40 @@ test "a job or a group that was added by hand isn't lost" with scenarios {
     write_file("out/{name}", "mine")
     expect run_command("m out") == not_replaced(name)
     expect read_file("out/{name}") == "mine"
+  })
+}
+
+type Small = Int where 0 <= it <= 5
+
+// The files that `small` gives with -m 4. The last group is empty.
+const small_plan: List<Text> = [
+  "jobs/job-001.json", "jobs/job-002.json", "jobs/job-003.json",
+  "groups/group-1.txt", "groups/group-2.txt", "groups/group-3.txt", "groups/group-4.txt",
+]
+
+test "a run removes only what an earlier one wrote, however much of that is left" (
+  is_job: Bool,
+  number: Small,
+  digits: Small,
+  notes: Text,
+  is_gone: [Bool; 7],
+) with scenarios {
+  padded = number.zero_pad(digits)
+  name: Text = if is_job { "jobs/job-{padded}.json" } else { "groups/group-{padded}.txt" }
+  with_matrix(small, () => {
+    expect run_command("m out -m 4").exit_code == 0
+    for at, file in small_plan {
+      if is_gone[at] { remove_file("out/{file}") }
+    }
+
+    if not small_plan.has(name) {
+      write_file("out/{name}", "job-001\nmine{notes}")
+      expect run_command("m out") == not_replaced(name)
+      expect read_file("out/{name}") == "job-001\nmine{notes}"
+      remove_file("out/{name}")
+    }
+
+    expect run_command("m out").exit_code == 0
   })
 }
 
