@@ -35,6 +35,7 @@
   break ties between choices that cover as much.
 - `--machines` is at most 10,000. Each machine gets a file, which is empty if it has no jobs.
 - The output folder's parent has to exist, and the folder can't be a link or hold the matrix.
-- An earlier plan is known by its files' names and the table's first line. So edits to those files
-  are lost on the next run, as is a file that's added while a run is saving.
+- An earlier plan is known by its files' names and the table's first line. A job's file has to be
+  for a job that the table names, and a group's file has to list only such jobs. Missing job and
+  group files don't matter.
 - If two runs save to one folder at once, one of them may stop with exit code 3.

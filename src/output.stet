@@ -47,7 +47,9 @@ fn check_replaceable(folder: Path) {
   claim if succeeds {
     io.exists(folder) returned false or any io.walk(walked, _, _) returned entries {
       identical(walked, folder)
-        and (entries.is_empty() or has_coverage_table(folder) returned true)
+        and (entries.is_empty()
+          or (has_coverage_table(folder) returned true
+            and check_against_table(folder, entries) returned _))
         and every entry in entries {
           (entry.stat.kind is :folder and is_plan_folder(entry.name))
             or (entry.stat.kind is :file and is_plan_file(entry.name))
@@ -68,9 +70,40 @@ fn check_replaceable(folder: Path) {
   }
 
   // Anyone might use these names, so it's the table's first line that shows whose they are.
-  if entries.first() is some(entry) and not has_coverage_table(folder) {
-    fail ForeignEntry { name: entry.name }
+  first = entries.first() else return
+  if not has_coverage_table(folder) { fail ForeignEntry { name: first.name } }
+  check_against_table(folder, entries)
+}
+
+// A plan's table names every one of its jobs, and its groups list nothing else.
+fn check_against_table(folder: Path, entries: [io.WalkEntry]) {
+  jobs = jobs_in_table(folder)
+  for entry in entries {
+    is_ours = match entry.name.cut('/') {
+      ("jobs", some(file)) => jobs.has(file.trim_suffix(".json").bytes)
+      ("groups", some(file)) => lists_only("{folder}/groups/{file}", jobs)
+      else => true
+    }
+
+    if not is_ours { fail ForeignEntry { name: entry.name } }
   }
+}
+
+fn jobs_in_table(folder: Path) -> Set<List<u8>> {
+  var jobs = Set<List<u8>>()
+  io.open("{folder}/{coverage_file}").each_line(row => {
+    if row.cut_last(',') is (_, some(names)) {
+      for name in names.words() { jobs.add(name) }
+    }
+  })
+
+  jobs
+}
+
+fn lists_only(group: Path, jobs: Set<List<u8>>) -> Bool {
+  // Another run may have replaced the folder, and then this file has nothing left to lose.
+  contents = io.read(group) catch io.Error { reason: :missing, .. } { return true }
+  contents.words().all(name => jobs.has(name))
 }
 
 fn has_coverage_table(folder: Path) -> Bool {
