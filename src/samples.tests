@@ -1,7 +1,7 @@
 // Small generated matrices, and slow, obvious answers about them that use none of the program's
 // code. A job here is a list of labels, such as ["a0=v1", "a1=v0"].
 
-type Few = Int where 0 <= it <= 59
+pub type Few = Int where 0 <= it <= 59
 type Shape = List<Few> where 2 <= it.size <= 5
 
 // a value for each axis, or none to leave it open
