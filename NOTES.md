@@ -11,8 +11,8 @@
   alternative is to keep the old folder as a backup, which the user would have to clear away.
 - **Should there be a limit on the whole run?** `--max-backtracks` is for each search, so a very
   tangled matrix can take minutes. A shared limit would end sooner, and give up on more pairs.
-- **Should giving up on a pair fail the run?** It exits with 0, as the spec allows unplaced pairs, so
-  a script has to read the table to notice. The alternative is an exit code of its own.
+- **Should giving up on a pair fail the run?** It exits with 0, as the spec allows unplaced pairs,
+  so a script has to read the table to notice. The alternative is an exit code of its own.
 - **What does a job with no time cost?** Nothing. So if only some choices have times and there's no
   time for every job, one machine may get all the others: 12 jobs against 3, say. The alternative
   is to refuse such a matrix, or to assume a time.
@@ -49,7 +49,8 @@
 - `--machines` is at most 10,000. Each machine gets a file, which is empty if it has no jobs.
 - The output folder's parent has to exist, and the folder can't be a link or hold the matrix. It
   can't be the working folder either.
-- The new folder is no more open than the old, but may be less: it can lose a group's right to write.
+- The new folder is no more open than the old, but may be less: a group can lose its right
+  to write.
 - An earlier plan is known by its files' names and the table's first line. A job's file has to be
   for a job that the table names, and a group's file has to list only such jobs. Missing job and
   group files don't matter.

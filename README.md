@@ -57,16 +57,16 @@ starts a comment.
 
 A pair's status is `covered`, `impossible` or `gave-up`. It's impossible if every job with both
 choices would have some other forbidden pair. On very tangled rules the search for a job gives up
-after 10,000 dead ends. Raise `--max-backtracks` to search longer, or lower it to finish sooner. A pair
-whose search gave up is still covered if it can be swapped into a job that's already built.
+after 10,000 dead ends. Raise `--max-backtracks` to search longer, or lower it to finish sooner.
+A pair whose search gave up is still covered if it can be swapped into a job that's already built.
 
 Each run replaces the whole folder. It refuses a folder that holds anything but an earlier plan.
 Edits to a plan's own files can be lost, and so is a file that's added while a run is saving.
 
 It exits with 0 when the plan is written, even if some pairs are unplaced. It exits with 1 if the
 matrix has a mistake or a required job can't be built, 2 for a wrong command line or an unreadable
-file, and 3 if the output can't be written. The summary is printed last, so the plan is already in
-place if that fails, or if a closed pipe ends the command with 141.
+file, and 3 if the output can't be written. The summary is printed last, so the plan is already
+in place if that fails, or if a closed pipe ends the command with 141.
 
 ## What's proved, and what's tested
 

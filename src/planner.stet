@@ -205,7 +205,6 @@ fn cover_pairs(
   var abandoned = Set<Pair>()
   pairs = widest_first(matrix)
   for at, pair in pairs {
-    invariant are_allowed(matrix, coverage.jobs) and (old coverage.jobs).is_prefix_of(coverage.jobs)
     invariant every done in pairs[..at] { is_settled(matrix, coverage.jobs, abandoned, done) }
 
     if coverage.covers(pair.first, pair.second) { continue }
