@@ -1,21 +1,10 @@
 # Notes
 
 ## Open questions
-- **May a required job leave some axes open?** The spec doesn't say. Here it may, and the program
-  fills them in. Any job that has all of its choices counts as that job, so one job can meet several.
-- **What if the forbidden pairs leave no job at all?** The spec would allow a plan with no jobs and
-  every pair listed as unplaced, but a build with no jobs looks like one that passed. It's refused.
-- **May a run lose edits to the plan's own files, or a file that's added while it's saving?** Both
-  are exceptions to rule 6. The folder is checked, and then swapped whole, which takes a fraction of
-  a second. A group file added by hand counts as an edit if it lists only the plan's jobs. The
-  alternative is to keep the old folder as a backup, which the user would have to clear away.
-- **Should there be a limit on the whole run?** `--max-backtracks` is for each search, so a very
-  tangled matrix can take minutes. A shared limit would end sooner, and give up on more pairs.
-- **Should giving up on a pair fail the run?** It exits with 0, as the spec allows unplaced pairs,
-  so a script has to read the table to notice. The alternative is an exit code of its own.
-- **What does a job with no time cost?** Nothing. So if only some choices have times and there's no
-  time for every job, one machine may get all the others: 12 jobs against 3, say. The alternative
-  is to refuse such a matrix, or to assume a time.
+- **How close to "the form that the command writes" must an old job's file be?** Here it's JSON with
+  just the five fields, a name as the command spells it (not `job-1`, `job-0001` or `job-000`), a
+  group from 1 and a time from 0. Spacing, the order of fields and the number of choices don't
+  matter. The alternative is to compare bytes, which would refuse a plan that a formatter has seen.
 
 ## Rules that must always hold
 1. No job has two choices that I said can't go together, and each has one choice from every axis.
@@ -30,11 +19,19 @@
 5. Every job runs on exactly one machine, and no machine has more work than another by more than
    one job's time.
 6. The output folder holds one whole plan, never a mix of two, and my own files aren't lost to it.
+   The exceptions are edits to the plan's own files, and a file that's added while a run is saving.
 7. The plan is for the matrix that I wrote: no line of it is dropped, and none says more than I did.
+8. Through any chain of kept plans, a name never passes to another job, and a kept job never changes
+   its value on an axis that stays.
+9. Keeping a plan that has no given-up pair, with the same matrix and options, changes no job and no
+   group.
+10. A kept plan obeys every rule that a fresh one must.
 
 ## Other rules
-- The same matrix and options always give the same plan. Any edit to the matrix may change every job
-  and renumber them.
+- The same matrix, options and old jobs always give the same plan. Without `--keep`, any edit to the
+  matrix may change every job and renumber them.
+- Any job that has all of a `require` line's choices meets it, so one job can meet several lines.
+- A matrix whose forbidden pairs leave no job at all is refused.
 - Names and values are case-sensitive. An axis name is a letter and then letters, digits, `_`, `-`
   or `.`.
 - Lines end with LF or CR LF. Any other line end inside a line is a mistake, even in a comment:
@@ -53,5 +50,13 @@
   to write.
 - An earlier plan is known by its files' names and the table's first line. A job's file has to be
   for a job that the table names, and a group's file has to list only such jobs. Missing job and
-  group files don't matter.
-- If two runs save to one folder at once, one of them may stop with exit code 3.
+  group files don't matter. A group file added by hand counts as an edit if it lists only the plan's
+  jobs. OUT is checked in this way even when it's the folder that's kept.
+- If two runs save to one folder at once, one of them may stop with exit code 3. So may a run whose
+  kept plan changes before the new one is saved.
+- Old jobs are filled in from the lowest number up, with no regard to `require` lines. New jobs are
+  pruned from the last one built to the first.
+- Only the kept folder says which numbers are used, even if OUT has a plan with higher ones.
+- The line end in `last-job.txt` is LF.
+- A job's number has to fit in 63 bits. A run that would need a higher one exits with 2.
+- The numbers in the summary's `Kept` line have no commas in them.
