@@ -2,6 +2,7 @@
 import ./matrix { Seconds }
 
 pub type MachineCount = Int where 1 <= it <= 10_000
+pub type GroupNumber = Int where it >= 1
 
 // The jobs that one machine runs, by their positions in the plan, and their total time.
 pub data Group { jobs: List<Size> = [], seconds: Seconds = 0 }
@@ -37,31 +38,75 @@ pub spec fn is_only_group_of(groups: [Group], job: Size, number: Int) -> Bool {
     and every index, group in groups { group.jobs.has(job) == (index + 1 == number) }
 }
 
-// Takes the jobs from longest to shortest, and gives each to the machine that has the least work.
-// Of those that have as little, it picks the one with the fewest jobs, as times may all be zero.
-pub fn balance(times: [Seconds], machines: MachineCount) -> List<Group> {
+// `homes` has the groups that the first jobs had in an earlier plan. They stay there if they can.
+pub fn balance(times: [Seconds], machines: MachineCount, homes: [GroupNumber] = []) -> List<Group> {
+  require homes.size <= times.size
   claim result.size == machines and is_fair_share(result, times)
 
-  var groups = List.filled(machines, Group {})
-  order = longest_first(times)
-  for at, job in order {
-    invariant groups.size == machines and every group in groups { group.adds_up(times) }
-    invariant every any_job: Size { runs_of(groups, any_job) == order[..at].count_of(any_job) }
-    invariant is_balanced(groups, times)
-    invariant every group in groups {
-      every placed in group.jobs {
-        every later in order[at..] { times[later] <= times[placed] }
-      }
-    }
+  is_timed = times.any(time => time > 0)
+  weights = times.map(time => if is_timed { time } else { Seconds(1) })
+  var groups = place(weights, machines, homes)
+  even_out(edit groups, weights)
+  if is_timed { groups } else { groups.map(group => Group { jobs: group.jobs }) }
+}
 
-    lightest = groups.find_min_by(group => (group.seconds, group.jobs.size))
-      else panic("there's at least one machine")
-    prove every group in groups { groups[lightest].seconds <= group.seconds }
-    groups[lightest].jobs.push(job)
-    groups[lightest].seconds += times[job]
+// Puts each job whose home is still there into it. Then it takes the others from longest to
+// shortest, and gives each to the lightest group.
+fn place(times: [Seconds], machines: MachineCount, homes: [GroupNumber]) -> List<Group> {
+  var groups = List.filled(machines, Group {}), homeless = List<Size>()
+  for job in 0..times.size {
+    if homes.get(job) is some(home) and home <= machines {
+      groups[home - 1].add(job, times)
+    } else {
+      homeless.push(job)
+    }
+  }
+
+  for job in homeless.sorted_by(job => -times[job]) {
+    lightest = find_lightest(groups)
+    groups[lightest].add(job, times)
   }
 
   groups
+}
+
+// Moves jobs to the lightest group, for as long as one would finish sooner there.
+fn even_out(edit groups: List<Group>, times: [Seconds]) {
+  loop {
+    lightest = find_lightest(groups)
+    (slowest, job) = find_move(groups, times, groups[lightest].seconds) else return
+    groups[slowest].remove(job, times)
+    groups[lightest].add(job, times)
+  }
+}
+
+// The first of the groups that have the least time, and then the fewest jobs.
+fn find_lightest(groups: [Group]) -> Int {
+  groups.find_min_by(group => (group.seconds, group.jobs.size))
+    else panic("there's at least one machine")
+}
+
+// A job may move if its group takes longer than `least` and the job together. This finds the
+// slowest group that has such a job, and the longest of them there. Ties go to the lowest number.
+fn find_move(groups: [Group], times: [Seconds], least: Seconds) -> (Size, Size)? {
+  var best: (Size, Size)? = none
+  for index, group in groups {
+    if best is some((slowest, _)) and groups[slowest].seconds >= group.seconds { continue }
+    movable = group.jobs.filter(job => group.seconds - least > times[job])
+    if movable.min_by(job => (-times[job], job)) is some(job) { best = (index, job) }
+  }
+
+  best
+}
+
+fn Group.add(edit self, job: Size, times: [Seconds]) {
+  @jobs.push(job)
+  @seconds += times[job]
+}
+
+fn Group.remove(edit self, job: Size, times: [Seconds]) {
+  _ = @jobs.remove(@jobs.find(job) else panic("the job is in this group"))
+  @seconds -= times[job]
 }
 
 // By job: the number of the group that runs it, counting from 1.
@@ -82,20 +127,4 @@ pub fn numbers(groups: [Group], times: [Seconds]) -> List<Int> {
   }
 
   numbers
-}
-
-fn longest_first(times: [Seconds]) -> List<Size> {
-  claim every job: Size {
-    result.count_of(job) == if job < times.size { 1 } else { 0 }
-  }
-
-  claim every job in result { job < times.size }
-  claim every later in 0..result.size {
-    every earlier in 0..later { times[result[later]] <= times[result[earlier]] }
-  }
-
-  var jobs = List<Size>()
-  for job in 0..times.size { jobs.push(job) }
-
-  jobs.sorted_by(job => -times[job])
 }

@@ -28,3 +28,74 @@ test "each job runs once, and wouldn't finish sooner elsewhere" (
     }
   }
 }
+
+fn numbers_for(times: [Seconds], machines: MachineCount, homes: [GroupNumber]) -> List<Int> {
+  numbers(balance(times, machines, homes), times)
+}
+
+test "jobs stay in groups that are balanced, though a fresh share would differ" {
+  expect numbers_for([10, 20, 60, 30], 2, [1, 1, 2, 1]) == [1, 1, 2, 1]
+}
+
+test "new jobs, and those whose machine is gone, go to the lightest group, longest first" {
+  expect numbers_for([10, 20, 15, 30], 2, [1, 2, 3]) == [1, 2, 2, 1]
+}
+
+test "the longest job that would finish sooner moves to a new machine" {
+  expect numbers_for([10, 20, 30], 2, [1, 1, 1]) == [1, 1, 2]
+}
+
+test "jobs count as a second each only if none has a time" {
+  expect numbers_for([0, 0, 0, 0], 2, [1, 1, 1, 1]) == [2, 2, 1, 1]
+  expect numbers_for([0, 0, 0, 9], 2, [1, 1, 1, 1]) == [2, 2, 2, 1]
+}
+
+// A slow model, from the ticket's words. `seats` has each job's group, or 0 if it has none yet.
+data Model { times: List<Int>, seats: List<Int>, machines: Int }
+
+fn Model.groups(self) -> List<Int> { List.filled_by(@machines, index => index + 1) }
+
+fn Model.longest_first(self, group: Int) -> List<Int> {
+  List
+    .filled_by(@seats.size, job => job)
+    .filter(job => @seats[job] == group)
+    .sorted_by(job => (-@times[job], job))
+}
+
+fn Model.time(self, group: Int) -> Int { @longest_first(group).sum(job => @times[job]) }
+
+fn Model.lightest(self) -> Int {
+  @groups().sorted_by(group => (@time(group), @longest_first(group).size, group))[0]
+}
+
+fn Model.next_to_move(self) -> Int? {
+  for group in @groups().sorted_by(group => (-@time(group), group)) {
+    for job in @longest_first(group) {
+      if @time(group) > @time(@lightest()) + @times[job] { return job }
+    }
+  }
+
+  none
+}
+
+// Short times make for many ties.
+type ShortTime = Int where 0 <= it <= 5
+
+test "kept and new jobs get the groups that a slow model gives" (
+  kept: List<(ShortTime, FewMachines)>,
+  added: List<ShortTime>,
+  machines: FewMachines,
+  is_timed: Bool,
+) {
+  times = (kept.map(job => job.0) + added).map(time => if is_timed { Int(time) } else { 0 })
+  var model = Model {
+    times: if times.sum() == 0 { times.map(_ => 1) } else { times },
+    seats: kept.map(((_, home)) => if home > machines { 0 } else { Int(home) }) + added.map(_ => 0),
+    machines,
+  }
+
+  for job in model.longest_first(0) { model.seats[job] = model.lightest() }
+  while model.next_to_move() is some(job) { model.seats[job] = model.lightest() }
+  homes = kept.map(job => GroupNumber(job.1))
+  expect numbers_for(times.map(time => Seconds(time)), machines, homes) == model.seats
+}
