@@ -1,7 +1,9 @@
-// Chooses the jobs. Each requirement starts a job, and then so does each pair that isn't covered
-// yet. A job's other axes are filled greedily, with the choices that cover the most new pairs.
+// Chooses the jobs. Any old jobs come first. Then each requirement that isn't met yet starts a job,
+// and so does each pair that isn't covered yet. A job's other axes are filled greedily, with the
+// choices that cover the most new pairs.
 import random { Rng }
 import ./coverage { Coverage, count_with }
+import ./keeping { Fit, History, OldJob, OldPlan }
 import ./matrix { Choice, Job, Matrix, Pair }
 import ./pruning
 import ./search { Draft, Outcome }
@@ -14,6 +16,7 @@ pub data Plan {
   jobs: List<Job>,
   abandoned: Set<Pair>,  // The search gave up on these, though a later job may have covered them.
   max_backtracks: Size,  // the limit that each search had
+  history: History,
 }
 
 // What the report relies on.
@@ -80,8 +83,8 @@ spec fn is_too_hard_to_meet(matrix: Matrix, line: Int, max_backtracks: Size) -> 
   }
 }
 
-// The same matrix always gives the same plan. `max_backtracks` limits each search for one job.
-pub fn plan(matrix: Matrix, max_backtracks: Size) -> Plan {
+// The same arguments always give the same plan. `max_backtracks` limits each search for one job.
+pub fn plan(matrix: Matrix, max_backtracks: Size, old_plan: OldPlan = OldPlan.new()) -> Plan {
   claim if succeeds and matrix.axes.size >= 2 { not result.jobs.is_empty() }
   claim if succeeds { covers_free_pairs(matrix, result.jobs) }
   claim if succeeds {
@@ -121,6 +124,7 @@ pub fn plan(matrix: Matrix, max_backtracks: Size) -> Plan {
   }
 
   var coverage = Coverage.new(matrix.values.size), rng = random.new(1)
+  fits = add_old_jobs(matrix, old_plan.jobs, edit coverage, max_backtracks, edit rng)
   add_required_jobs(matrix, edit coverage, max_backtracks, edit rng)
 
   // Without this, a matrix that has no job would be searched again for each of its pairs.
@@ -144,12 +148,45 @@ pub fn plan(matrix: Matrix, max_backtracks: Size) -> Plan {
     pruning_keeps_free_pairs(matrix, all, coverage.jobs)
   }
 
-  Plan { jobs: coverage.jobs, abandoned, max_backtracks }
+  history = History.new(old_plan, fits, coverage.jobs)
+  Plan { jobs: coverage.jobs, abandoned, max_backtracks, history }
 }
 
 proof fn pruning_keeps_free_pairs(matrix: Matrix, all: [Job], kept: [Job]) {
   require covers_free_pairs(matrix, all), pruning.loses_nothing(matrix, all, kept)
   claim covers_free_pairs(matrix, kept)
+}
+
+fn add_old_jobs(
+  matrix: Matrix,
+  old_jobs: [OldJob],
+  edit coverage: Coverage,
+  max_backtracks: Size,
+  edit rng: Rng,
+) -> List<Fit> {
+  var fits = List<Fit>()
+  for old_job in old_jobs {
+    fit = fill_in(matrix, coverage, old_job, max_backtracks, edit rng)
+    if fit is :filled(job) { coverage.add(job) }
+    fits.push(fit)
+  }
+
+  fits
+}
+
+fn fill_in(
+  matrix: Matrix,
+  coverage: Coverage,
+  old_job: OldJob,
+  max_backtracks: Size,
+  edit rng: Rng,
+) -> Fit {
+  wanted = old_job.choices_in(matrix) else return :unfit(:choice_gone)
+  match find_best_job(matrix, coverage, wanted, max_backtracks, edit rng) {
+    :found(job) => :filled(job)
+    :impossible(_) => :unfit(:ruled_out)
+    :gave_up => :unfit(:gave_up)
+  }
 }
 
 fn add_required_jobs(matrix: Matrix, edit coverage: Coverage, max_backtracks: Size, edit rng: Rng) {

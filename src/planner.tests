@@ -1,3 +1,4 @@
+import ./old_plans { old_plan }
 import ./parser
 import ./samples { Sample, any_has_all }
 
@@ -82,4 +83,49 @@ test "where two choices cover as much, the quicker is taken" {
   jobs = jobs_for("{samples.uniform(2, 5)}axis checks: on, off\ntime {slow} 1h")
   expect jobs.size == 25
   expect jobs.count(job => job.has(slow)) == 8
+}
+
+// Each old job as it is in the new plan, or else why it was dropped.
+fn fates(text: Str, old_jobs: [Text], max_backtracks: Size = 1000) -> List<Text> {
+  matrix = parser.parse(text)
+  made = plan(matrix, max_backtracks, old_plan(old_jobs))
+  var lines: List<Text> = old_jobs.map(_ => "lost")
+  for at, job in made.history.kept {
+    lines[job.number - 1] = made.jobs[at].map(choice => matrix.label(choice)).join(" ")
+  }
+
+  for dropped in made.history.dropped { lines[dropped.job.number - 1] = dropped.reason.message }
+  lines
+}
+
+test "an old job's choices match by name, and a removed axis is forgotten" {
+  expect fates(samples.uniform(2, 2), ["a1=v0 gone=x a0=v1"]) == ["a0=v1 a1=v0"]
+}
+
+test "a new axis gets the value that covers the most" {
+  expect fates(samples.uniform(3, 2), ["a0=v0 a1=v0 a2=v1", "a0=v0 a1=v1"])
+    == ["a0=v0 a1=v0 a2=v1", "a0=v0 a1=v1 a2=v0"]
+}
+
+test "a choice that's gone is the first reason to drop a job" {
+  text = "{samples.uniform(3, 2)}forbid a0=v0 a1=v0"
+  expect fates(text, ["a0=v0 a1=v0 a2=v9", "x=v0 y=v0", "a0=v0 a1=v0 a2=v0"])
+    == ["a choice is gone", "a choice is gone", "ruled out"]
+}
+
+test "an old job that can't be filled in is ruled out, unless the search gives up first" {
+  old_jobs: List<Text> = ["room=small", "room=small g0=s4"]
+  expect fates(samples.crowded(), old_jobs) == ["ruled out", "ruled out"]
+  expect fates(samples.crowded(), old_jobs, 3) == ["the search gave up", "ruled out"]
+}
+
+test "of old jobs that have become equal, the lowest stays" {
+  expect fates(samples.uniform(2, 2), ["a0=v0 a1=v0 x=1", "a0=v0 a1=v0 x=2", "a0=v1 a1=v0 x=1"])
+    == ["a0=v0 a1=v0", "not needed", "a0=v1 a1=v0"]
+}
+
+test "an old job that meets a requirement needs no search for it" {
+  matrix = parser.parse("{samples.uniform(2, 2)}require a0=v1")
+  jobs = plan(matrix, 0, old_plan(["a0=v0 a1=v0", "a0=v1 a1=v1"])).jobs
+  expect jobs == [[0, 2], [1, 3], [0, 3], [1, 2]]
 }
