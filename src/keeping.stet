@@ -61,3 +61,15 @@ pub fn History.new(old_plan: OldPlan, fits: [Fit], jobs: [Job]) -> History {
 
   History { old_plan, kept, dropped }
 }
+
+pub fn History.is_fresh(self) -> Bool { @old_plan.jobs.is_empty() }
+
+// The number of the job at this position in the new plan.
+pub fn History.number_at(self, at: Size) -> Int {
+  if at < @kept.size { @kept[at].number } else { @last_number(at + 1) }
+}
+
+// The highest number that's been used, once the new plan has this many jobs.
+pub fn History.last_number(self, job_count: Int) -> Int {
+  @old_plan.last_number + (job_count - @kept.size)
+}

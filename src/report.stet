@@ -3,6 +3,7 @@ import csv
 import json { Json }
 import unicode { Align }
 import ./groups { Group, MachineCount }
+import ./keeping { History }
 import ./matrix { Job, Matrix, Requirement, Seconds, has_no_repeats }
 import ./placements { Row }
 import ./planner { Plan }
@@ -15,6 +16,7 @@ pub type Report {
   entries: List<Entry>,
   pub readonly groups: List<Group>,
   rows: List<Row>,
+  pub readonly history: History,
 }
   claim every entry in @entries { @matrix.allows(entry.job) }
   claim placements.is_table_of(@matrix, jobs_of(@entries), @max_backtracks, @rows)
@@ -67,6 +69,7 @@ JobFile is Json
 
 pub const coverage_file = "coverage.csv"
 pub const coverage_header = "first,second,status,jobs\n"
+pub const last_job_file = "last-job.txt"
 
 pub fn Report.new(take matrix: Matrix, plan: Plan, machines: MachineCount) -> Report {
   proved require plan.is_for(matrix)
@@ -75,10 +78,10 @@ pub fn Report.new(take matrix: Matrix, plan: Plan, machines: MachineCount) -> Re
 
   marks = required_marks(matrix, plan.jobs)
   times = plan.jobs.map(job => matrix.job_seconds(job))
-  shares = groups.balance(times, machines)
+  shares = groups.balance(times, machines, plan.history.kept.map(job => job.group))
   numbers = groups.numbers(shares, times)
   entries = List.filled_by(plan.jobs.size, at => Entry {
-    name: job_name(at),
+    name: job_name(plan.history.number_at(at)),
     job: plan.jobs[at],
     is_required: marks[at],
     group: numbers[at],
@@ -92,13 +95,20 @@ pub fn Report.new(take matrix: Matrix, plan: Plan, machines: MachineCount) -> Re
     if not marks[at] { unmarked_job_has_own_row(matrix, plan, rows, at) }
   }
 
-  Report { matrix, max_backtracks: plan.max_backtracks, entries, groups: shares, rows }
+  Report {
+    matrix,
+    max_backtracks: plan.max_backtracks,
+    entries,
+    groups: shares,
+    rows,
+    history: plan.history,
+  }
 }
 
-fn job_name(at: Int) -> Text {
-  claim result.size >= 4 and parsed_int(result.bytes[4..]) == at + 1
+fn job_name(number: Int) -> Text {
+  claim result.size >= 4 and parsed_int(result.bytes[4..]) == number
 
-  "job-{(at + 1).zero_pad(3)}"
+  "job-{number.zero_pad(3)}"
 }
 
 // By job. Many jobs may meet a loose requirement, and only the first is marked.
@@ -142,7 +152,10 @@ pub fn Report.summary(self) -> Text {
   pairs = @rows.size.with_noun("permitted pair", "permitted pairs")
   var sections: List<Text> = [@job_table(), @group_table()]
   if covered < @rows.size { sections.push(@unplaced_table()) }
-  sections.push("{jobs} {covered.with_commas()} of {pairs}.\n")
+  if not @history.dropped.is_empty() { sections.push(@dropped_table()) }
+  var totals = "{jobs} {covered.with_commas()} of {pairs}.\n"
+  if not @history.is_fresh() { totals.add(@change_counts()) }
+  sections.push(totals)
   sections.join("\n")
 }
 
@@ -183,6 +196,25 @@ fn Report.unplaced_table(self) -> Text {
   "couldn't place:\n{unicode.format_table(lines, [])}"
 }
 
+fn Report.dropped_table(self) -> Text {
+  var lines = List<List<Text>>()
+  for dropped in @history.dropped {
+    lines.push([job_name(dropped.job.number), dropped.reason.message])
+  }
+
+  "dropped:\n{unicode.format_table(lines, [])}"
+}
+
+fn Report.change_counts(self) -> Text {
+  kept = @history.kept.size
+  var moved = 0
+  for at, job in @history.kept {
+    if @entries[at].group != job.group { moved += 1 }
+  }
+
+  "Kept {kept}, added {@entries.size - kept}, dropped {@history.dropped.size}, moved {moved}.\n"
+}
+
 // As in a matrix file: 45s, 12m or 1h5m.
 fn format_time(seconds: Seconds) -> Text {
   var text = ""
@@ -203,6 +235,11 @@ pub fn Report.files(self) -> List<File> {
   for index, group in @groups {
     contents = group.jobs.sorted().map(at => "{@entries[at].name}\n").join("")
     files.push(File { name: "groups/group-{index + 1}.txt", contents })
+  }
+
+  if not @history.is_fresh() {
+    contents = "{job_name(@history.last_number(@entries.size))}\n"
+    files.push(File { name: last_job_file, contents })
   }
 
   files

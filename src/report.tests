@@ -1,4 +1,5 @@
 import time
+import ./old_plans { old_plan }
 import ./parser
 import ./planner
 import ./samples { Sample, any_has_all }
@@ -173,4 +174,46 @@ test "the summary says just what the files say" (
   lines += ["", "{subject} {rows.size - unplaced.size} of {pairs}."]
   expect report.summary().lines().map(line => line.words().list().join(" ")) == lines
   expect report.files().size == 1 + jobs.size + machines
+}
+
+fn kept_report(text: Str, old_jobs: [Text], first_number: Int = 1) -> Report {
+  matrix = parser.parse(text)
+  Report.new(matrix, planner.plan(matrix, 1000, old_plan(old_jobs, first_number)), 2)
+}
+
+test "new jobs are numbered on from a dropped one, and the summary says what changed" {
+  old_jobs: List<Text> = ["a0=v1 a1=v1", "a0=v1 a1=v1", "a0=v9 a1=v1"]
+  report = kept_report(samples.uniform(2, 2), old_jobs, first_number: 998)
+  expect report.file("last-job.txt") == "job-1003\n"
+  expect report.file("groups/group-1.txt") == "job-998\njob-1002\n"
+  expect report.summary() == """
+    job       group  time  a0  a1
+    job-998       1    0s  v1  v1
+    job-1001      2    0s  v0  v0
+    job-1002      1    0s  v0  v1
+    job-1003      2    0s  v1  v0
+
+    group  jobs  time
+    1         2    0s
+    2         2    0s
+
+    dropped:
+    job-999   not needed
+    job-1000  a choice is gone
+
+    4 jobs cover 4 of 4 permitted pairs.
+    Kept 1, added 3, dropped 2, moved 0.
+
+    """
+}
+
+test "the last name is saved even if its job was dropped" {
+  report = kept_report(samples.uniform(2, 1), ["a0=v0 a1=v0", "a0=v1 a1=v0"])
+  expect report.file("last-job.txt") == "job-002\n"
+}
+
+test "a plan that keeps none of the old jobs still takes none of their names" {
+  report = kept_report(samples.uniform(2, 1), ["x=1 y=1"])
+  expect report.file("groups/group-1.txt") == "job-002\n"
+  expect report.summary().ends_with("\nKept 0, added 1, dropped 1, moved 0.\n")
 }
