@@ -188,6 +188,31 @@ test "a job or a group that was added by hand isn't lost" with scenarios {
   })
 }
 
+test "a fresh plan replaces one that has a last-job.txt" with scenarios {
+  with_matrix(small, () => {
+    fresh = run_command("m out")
+    write_file("out/last-job.txt", "job-033\n")
+    expect run_command("m out") == fresh
+    expect read_file("out/last-job.txt") is none
+  })
+}
+
+const not_last_jobs: List<Text> = [
+  "", "mine\n", "job-033", "job-033\r\n", "job-033\n\n", "job-033\nmine\n", " job-033\n",
+  "job-33\n", "job-0033\n", "job-000\n", "job-+33\n", "job--33\n", "job-99999999999999999999\n",
+]
+
+test "a last-job.txt with any other text isn't lost" with scenarios {
+  with_matrix(small, () => {
+    expect run_command("m out").exit_code == 0
+    for text in not_last_jobs {
+      write_file("out/last-job.txt", text)
+      expect run_command("m out") == not_replaced("last-job.txt")
+      expect read_file("out/last-job.txt") == text
+    }
+  })
+}
+
 type Small = Int where 0 <= it <= 5
 
 // The files that `small` gives with -m 4. The last group is empty.

@@ -3,7 +3,7 @@
 import file_trees
 import io
 import system
-import ./report { File, coverage_file, coverage_header }
+import ./report { File, coverage_file, coverage_header, last_job_file }
 
 // The folder has something that this program didn't write.
 pub data ForeignEntry { name: Text }
@@ -75,13 +75,15 @@ fn check_replaceable(folder: Path) {
   check_against_table(folder, entries)
 }
 
-// A plan's table names every one of its jobs, and its groups list nothing else.
+// A plan's table names every one of its jobs, and its groups list nothing else. The last job may
+// have been dropped, so that file only has to hold a name.
 fn check_against_table(folder: Path, entries: [io.WalkEntry]) {
   jobs = jobs_in_table(folder)
   for entry in entries {
     is_ours = match entry.name.cut('/') {
       ("jobs", some(file)) => jobs.has(file.trim_suffix(".json").bytes)
       ("groups", some(file)) => lists_only("{folder}/groups/{file}", jobs)
+      (name, none) if name == last_job_file => names_a_job("{folder}/{last_job_file}")
       else => true
     }
 
@@ -106,6 +108,11 @@ fn lists_only(group: Path, jobs: Set<List<u8>>) -> Bool {
   contents.words().all(name => jobs.has(name))
 }
 
+fn names_a_job(last_job: Path) -> Bool {
+  contents = io.read(last_job) catch io.Error { reason: :missing, .. } { return true }
+  report.last_job_number(contents) is not none
+}
+
 fn has_coverage_table(folder: Path) -> Bool {
   table = io.open("{folder}/{coverage_file}") catch io.Error { reason: :missing, .. } {
     return false
@@ -118,6 +125,7 @@ fn is_plan_folder(name: Str) -> Bool { name is "jobs" | "groups" }
 
 fn is_plan_file(name: Str) -> Bool {
   name == coverage_file
+    or name == last_job_file
     or is_numbered(name, "jobs/job-", ".json")
     or is_numbered(name, "groups/group-", ".txt")
 }

@@ -3,7 +3,7 @@ import csv
 import json { Json }
 import unicode { Align }
 import ./groups { Group, MachineCount }
-import ./keeping { History }
+import ./keeping { History, JobNumber }
 import ./matrix { Job, Matrix, Requirement, Seconds, has_no_repeats }
 import ./placements { Row }
 import ./planner { Plan }
@@ -109,6 +109,17 @@ fn job_name(number: Int) -> Text {
   claim result.size >= 4 and parsed_int(result.bytes[4..]) == number
 
   "job-{number.zero_pad(3)}"
+}
+
+// It's none unless the name is spelled just as `job_name` would.
+pub fn job_number(name: Str) -> JobNumber? {
+  number = try JobNumber.of(try name.strip_prefix("job-")?.to_int())
+  if job_name(number) == name { number } else { none }
+}
+
+// The number in a last-job.txt, or none if these aren't the contents of one.
+pub fn last_job_number(contents: [u8]) -> JobNumber? {
+  job_number(try contents.utf8()?.strip_suffix("\n"))
 }
 
 // By job. Many jobs may meet a loose requirement, and only the first is marked.
