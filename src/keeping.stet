@@ -37,6 +37,8 @@ pub fn OldPlan.add(edit self, take job: OldJob) {
   @jobs.push(job)
 }
 
+pub fn OldPlan.note_used(edit self, number: JobNumber) { @last_number = max(@last_number, number) }
+
 // Its choices on the axes that remain. It's none if one of them is gone, or if no axis remains.
 pub fn OldJob.choices_in(self, matrix: Matrix) -> List<Choice>? {
   var choices = List<Choice>()
@@ -72,4 +74,8 @@ pub fn History.number_at(self, at: Size) -> Int {
 // The highest number that's been used, once the new plan has this many jobs.
 pub fn History.last_number(self, job_count: Int) -> Int {
   @old_plan.last_number + (job_count - @kept.size)
+}
+
+pub fn History.has_numbers_for(self, job_count: Size) -> Bool {
+  @old_plan.last_number.checked_add(job_count - @kept.size) is not none
 }

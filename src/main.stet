@@ -4,6 +4,8 @@ import error
 import io
 import system
 import ./groups { MachineCount }
+import ./input
+import ./keeping { OldPlan }
 import ./matrix { Matrix }
 import ./output
 import ./parser
@@ -17,10 +19,11 @@ data Options {
   out: cli.File,
   machines: MachineCount = 1,     // share the jobs among N groups
   max_backtracks: Size = 10_000,  // give up the search for one job after N dead ends
+  keep: cli.File?,                // keep the jobs of the plan in FOLDER, which may be OUT
 }
 
 Options is cli.Cli {
-  matrix as "MATRIX", out as "OUT", machines as "-m --machines"
+  matrix as "MATRIX", out as "OUT", machines as "-m --machines", keep as "--keep FOLDER"
 }
 
 // The ways that a run can fail. Each holds the message for the user.
@@ -39,10 +42,27 @@ fn read_matrix(file: cli.File) -> Matrix {
   matrix
 }
 
-fn make_plan(matrix: Matrix, options: Options) -> Plan {
-  planner.plan(matrix, options.max_backtracks) catch refusal {
+fn read_old_plan(keep: cli.File?) -> OldPlan {
+  folder = keep else return OldPlan.new()
+  input.read_plan(folder.path()) catch e {
+    fail Failure.read_failed(match e {
+      input.NoOldJobs(_) => "{folder.text()} has no jobs to keep"
+      input.Malformed(file) => "{folder.text().trim_suffix("/")}/{file.name}: {file.problem}"
+      io.Error(reason) => reason.unquoted()
+    })
+  }
+}
+
+fn make_plan(matrix: Matrix, old_plan: OldPlan, options: Options) -> Plan {
+  plan = planner.plan(matrix, options.max_backtracks, old_plan) catch refusal {
     fail Failure.bad_matrix(explain(refusal, matrix, options.matrix.text()))
   }
+
+  if options.keep is some(folder) and not plan.history.has_numbers_for(plan.jobs.size) {
+    fail Failure.read_failed("{folder.text()} leaves no numbers for new jobs")
+  }
+
+  plan
 }
 
 fn explain(refusal: Refusal, matrix: Matrix, file: Str) -> Text {
@@ -87,7 +107,8 @@ fn run(options: Options) {
   claim if succeeds { output.save returned _ }
 
   matrix = read_matrix(options.matrix)
-  plan = make_plan(matrix, options)
+  old_plan = read_old_plan(options.keep)
+  plan = make_plan(matrix, old_plan, options)
   report = Report.new(matrix, plan, options.machines)
   save_plan(report, options.out, options.matrix)
   io.with_stdout(add => add(report.summary())) catch e {

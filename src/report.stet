@@ -63,9 +63,9 @@ spec fn is_first_to_meet(requirement: Requirement, jobs: [Job], at: Int) -> Bool
 
 pub data File { name: Text, contents: Text }
 
-data JobFile { name: Text, required: Bool, group: Int, seconds: Int, choices: Map<Text, Text> }
+pub data JobFile { name: Text, required: Bool, group: Int, seconds: Int, choices: Map<Text, Text> }
 
-JobFile is Json
+pub JobFile is Json
 
 pub const coverage_file = "coverage.csv"
 pub const coverage_header = "first,second,status,jobs\n"

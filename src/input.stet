@@ -1,0 +1,48 @@
+// Reads the plan that `--keep` names.
+import io
+import json
+import ./groups { GroupNumber }
+import ./keeping { OldJob, OldPlan }
+import ./report { JobFile, last_job_file }
+
+pub data NoOldJobs {}
+
+// The file, named by its path inside the folder, isn't of the form that this program writes.
+pub data Malformed { name: Text, problem: Text }
+
+pub fn read_plan(folder: Path) -> OldPlan {
+  names = io.list_names(folder)
+  if not names.has("jobs") { fail NoOldJobs {} }
+  files = io.list_names("{folder}/jobs").filter(file => file.ends_with(".json"))
+  if files.is_empty() { fail NoOldJobs {} }
+  jobs = files.map(file => parse_job(file, read_file("{folder}/jobs/{file}")))
+
+  var plan = OldPlan.new()
+  for job in jobs.sorted_by(job => job.number) { plan.add(job) }
+  if names.has(last_job_file) {
+    number = report.last_job_number(read_file("{folder}/{last_job_file}"))
+      else fail Malformed { name: last_job_file, problem: "expected a job's name and a line end" }
+    plan.note_used(number)
+  }
+
+  plan
+}
+
+// Reading a pipe could wait forever.
+fn read_file(file: Path) -> List<u8> {
+  if io.stat(file) is some(stat) and stat.kind is not :file { fail io.error(file, :not_file) }
+  io.read(file)
+}
+
+fn parse_job(file: Str, contents: [u8]) -> OldJob {
+  job = json.decode_strict<JobFile>(contents) catch e { fail bad_job(file, "{e}") }
+  if "{job.name}.json" != file { fail bad_job(file, "the job's name isn't its file's") }
+  number = report.job_number(job.name) else fail bad_job(file, "expected a name such as job-001")
+  group = GroupNumber.of(job.group) else fail bad_job(file, "groups are numbered from 1")
+  if job.seconds < 0 { fail bad_job(file, "a time can't be negative") }
+  OldJob { number, group, choices: job.choices }
+}
+
+fn bad_job(file: Str, take problem: Text) -> Malformed {
+  Malformed { name: "jobs/{file}", problem }
+}
