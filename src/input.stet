@@ -10,7 +10,18 @@ pub data NoOldJobs {}
 // The file, named by its path inside the folder, isn't of the form that this program writes.
 pub data Malformed { name: Text, problem: Text }
 
+// Something else, such as another run, changed the plan while this run was using it.
+pub data Changed {}
+
 pub fn read_plan(folder: Path) -> OldPlan {
+  before = io.stat(folder)
+  read_files(folder) catch e {
+    if io.stat(folder) != before { fail Changed {} }
+    fail e
+  }
+}
+
+fn read_files(folder: Path) -> OldPlan {
   names = io.list_names(folder)
   if not names.has("jobs") { fail NoOldJobs {} }
   files = io.list_names("{folder}/jobs").filter(file => file.ends_with(".json"))

@@ -47,10 +47,20 @@ fn read_old_plan(keep: cli.File?) -> OldPlan {
   input.read_plan(folder.path()) catch e {
     fail Failure.read_failed(match e {
       input.NoOldJobs(_) => "{folder.text()} has no jobs to keep"
+      input.Changed(_) => fail busy(folder)
       input.Malformed(file) => "{folder.text().trim_suffix("/")}/{file.name}: {file.problem}"
       io.Error(reason) => reason.unquoted()
     })
   }
+}
+
+// Two runs that both saved what they'd made of one plan could give the same name to different jobs.
+fn check_unchanged(keep: cli.File?, old_plan: OldPlan) {
+  if keep is some(folder) and read_old_plan(keep) != old_plan { fail busy(folder) }
+}
+
+fn busy(folder: cli.File) -> Failure {
+  :write_failed("{folder.text()} is busy: its plan changed during this run, so nothing was saved")
 }
 
 fn make_plan(matrix: Matrix, old_plan: OldPlan, options: Options) -> Plan {
@@ -78,10 +88,16 @@ fn explain(refusal: Refusal, matrix: Matrix, file: Str) -> Text {
   }
 }
 
-fn save_plan(report: Report, out: cli.File, matrix_file: cli.File) {
-  output.save(out.path(), report.files(), matrix_file.path()) catch e {
+fn save_plan(report: Report, options: Options) {
+  out = options.out
+  output.save(out.path(), report.files(), options.matrix.path(), () => {
+    check_unchanged(options.keep, report.history.old_plan)
+  }) catch e {
     fail Failure.write_failed(match e {
+      Failure(failure) => fail failure
       output.ForeignEntry(entry) => {
+        // A job looks foreign if another run has just dropped it.
+        check_unchanged(options.keep, report.history.old_plan)
         "{out.text()} wasn't replaced, because it holds {entry.name}, which isn't part of a plan"
       }
       output.HoldsMatrix(_) => "{out.text()} wasn't replaced, because the matrix is there"
@@ -93,7 +109,7 @@ fn save_plan(report: Report, out: cli.File, matrix_file: cli.File) {
 
 fn run(options: Options) {
   // What's saved is the report on the file that was read, made with the options that were given.
-  claim before output.save(_, files, _) {
+  claim before output.save(_, files, _, _) {
     any Report.files(report) returned made {
       files == made
         and report.max_backtracks == options.max_backtracks
@@ -110,7 +126,7 @@ fn run(options: Options) {
   old_plan = read_old_plan(options.keep)
   plan = make_plan(matrix, old_plan, options)
   report = Report.new(matrix, plan, options.machines)
-  save_plan(report, options.out, options.matrix)
+  save_plan(report, options)
   io.with_stdout(add => add(report.summary())) catch e {
     fail Failure.write_failed("the summary is incomplete: {e.unquoted()}")
   }

@@ -586,3 +586,14 @@ test "numbers go on from the higher of last-job.txt and the jobs, which are only
     expect read_file("old/jobs/job-007.json") == job_json("job-007", 2, "os=linux cc=gcc")
   })
 }
+
+// If both started from the same plan, each would give the next name to a job of its own.
+test "two runs that keep one folder act as if one ran after the other" with scenarios {
+  set_time_limit(120s)
+  with_matrix("axis os: linux, bsd\naxis cc: gcc", () => {
+    expect run_command("m out").exit_code == 0
+    write_file("m", "axis os: linux, bsd, macos\naxis cc: gcc")
+    write_file("n", "axis os: linux, {each("bsd, windows", "windows")}\naxis cc: gcc")
+    check_concurrent("m {each("out", "next")} --keep out", "n out --keep out -m 2", busy: ["busy"])
+  })
+}

@@ -10,7 +10,8 @@ pub data ForeignEntry { name: Text }
 
 pub data HoldsMatrix {}
 
-pub fn save(folder: Path, files: [File], matrix_file: Path) {
+// `confirm` can still stop the save. No other run can replace the folder once it's been called.
+pub fn save<E>(folder: Path, files: [File], matrix_file: Path, confirm: fn() fails E) {
   // A folder is only replaced once it has been checked, and no other call changes a file.
   claim before file_trees.save_tree_with(target, _, _) { check_replaceable(target) returned _ }
   claim before file_trees.save_tree_with(target, _, _) {
@@ -33,6 +34,7 @@ pub fn save(folder: Path, files: [File], matrix_file: Path) {
   }
 
   file_trees.save_tree_with(folder, options, tree => {
+    confirm()
     for file in files { tree.add_file(file.name, fill: add => add(file.contents)) }
   })
 }
