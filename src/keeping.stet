@@ -12,6 +12,8 @@ pub type OldPlan {
   pub readonly jobs: List<OldJob> = [],
   pub readonly last_number: Int = 0,  // the highest so far, even of a job that's been dropped
 }
+  claim are_in_order(@jobs)
+  claim @last_number >= 0 and every job in @jobs { job.number <= @last_number }
 
 pub table Reason | message: Str {
   choice_gone    | "a choice is gone"
@@ -27,6 +29,18 @@ pub data Dropped { job: OldJob, reason: Reason }
 
 // The new plan's jobs begin with those that are kept, in this order.
 pub data History { old_plan: OldPlan, kept: List<OldJob>, dropped: List<Dropped> }
+
+spec fn are_in_order(jobs: [OldJob]) -> Bool {
+  every later in 0..jobs.size {
+    every earlier in 0..later { jobs[earlier].number < jobs[later].number }
+  }
+}
+
+pub spec fn History.is_of(self, jobs: [Job]) -> Bool {
+  @kept.size <= jobs.size
+    and are_in_order(@kept)
+    and every job in @kept { job.number <= @old_plan.last_number }
+}
 
 pub fn OldPlan.new() -> OldPlan { OldPlan {} }
 
@@ -52,8 +66,15 @@ pub fn OldJob.choices_in(self, matrix: Matrix) -> List<Choice>? {
 // `fits` is by old job, and `jobs` is what pruning left. That keeps their order, and of two equal
 // jobs it never leaves the later, so an old job was kept just if it's the next in the list.
 pub fn History.new(old_plan: OldPlan, fits: [Fit], jobs: [Job]) -> History {
+  claim result.is_of(jobs)
+
   var kept = List<OldJob>(), dropped = List<Dropped>()
   for at, job in old_plan.jobs {
+    invariant kept.size <= jobs.size and are_in_order(kept)
+    invariant every done in kept {
+      any before in 0..at { identical(done, old_plan.jobs[before]) }
+    }
+
     match fits[at] {
       :filled(filled) if jobs.get(kept.size) == filled => kept.push(job)
       :filled(_) => dropped.push(Dropped { job, reason: :not_needed })

@@ -28,6 +28,7 @@ pub spec fn Plan.is_for(self, matrix: Matrix) -> Bool {
     and (every requirement in matrix.requirements { requirement.count_in(@jobs) > 0 })
     and (every job in @jobs { pruning.is_needed(matrix, @jobs, job) })
     and are_settled(matrix, @jobs, @abandoned)
+    and @history.is_of(@jobs)
 }
 
 pub type Refusal =
@@ -101,6 +102,7 @@ pub fn plan(matrix: Matrix, max_backtracks: Size, old_plan: OldPlan = OldPlan.ne
     every job in result.jobs { pruning.is_needed(matrix, result.jobs, job) }
   }
 
+  claim if succeeds { result.history.is_of(result.jobs) }
   claim terminates
 
   // A refusal that says "impossible" is right.
@@ -164,6 +166,9 @@ fn add_old_jobs(
   max_backtracks: Size,
   edit rng: Rng,
 ) -> List<Fit> {
+  proved require are_allowed(matrix, coverage.jobs)
+  claim are_allowed(matrix, coverage.jobs)
+
   var fits = List<Fit>()
   for old_job in old_jobs {
     fit = fill_in(matrix, coverage, old_job, max_backtracks, edit rng)
