@@ -120,6 +120,18 @@ fn run(options: Options) {
     }
   }
 
+  // It starts from the plan that was read for --keep, or else from nothing.
+  claim before output.save(_, files, _, _) {
+    any Report.files(report) returned made {
+      files == made
+        and if options.keep is none {
+          report.history.old_plan.jobs.is_empty() and report.history.old_plan.last_number == 0
+        } else {
+          any input.read_plan(_) returned old_plan { identical(report.history.old_plan, old_plan) }
+        }
+    }
+  }
+
   claim if succeeds { output.save returned _ }
 
   matrix = read_matrix(options.matrix)

@@ -28,7 +28,7 @@ pub spec fn Plan.is_for(self, matrix: Matrix) -> Bool {
     and (every requirement in matrix.requirements { requirement.count_in(@jobs) > 0 })
     and (every job in @jobs { pruning.is_needed(matrix, @jobs, job) })
     and are_settled(matrix, @jobs, @abandoned)
-    and @history.is_of(@jobs)
+    and @history.is_of(matrix, @jobs)
 }
 
 pub type Refusal =
@@ -102,7 +102,10 @@ pub fn plan(matrix: Matrix, max_backtracks: Size, old_plan: OldPlan = OldPlan.ne
     every job in result.jobs { pruning.is_needed(matrix, result.jobs, job) }
   }
 
-  claim if succeeds { result.history.is_of(result.jobs) }
+  claim if succeeds {
+    identical(result.history.old_plan, old_plan) and result.history.is_of(matrix, result.jobs)
+  }
+
   claim terminates
 
   // A refusal that says "impossible" is right.
@@ -167,10 +170,12 @@ fn add_old_jobs(
   edit rng: Rng,
 ) -> List<Fit> {
   proved require are_allowed(matrix, coverage.jobs)
-  claim are_allowed(matrix, coverage.jobs)
+  claim are_allowed(matrix, coverage.jobs) and keeping.are_right(matrix, old_jobs, result)
 
   var fits = List<Fit>()
-  for old_job in old_jobs {
+  for at, old_job in old_jobs {
+    invariant keeping.are_right(matrix, old_jobs[..at], fits)
+
     fit = fill_in(matrix, coverage, old_job, max_backtracks, edit rng)
     if fit is :filled(job) { coverage.add(job) }
     fits.push(fit)
@@ -186,6 +191,9 @@ fn fill_in(
   max_backtracks: Size,
   edit rng: Rng,
 ) -> Fit {
+  claim result.is_right(matrix, old_job)
+  claim if result is :filled(job) { matrix.allows(job) }
+
   wanted = old_job.choices_in(matrix) else return :unfit(:choice_gone)
   match find_best_job(matrix, coverage, wanted, max_backtracks, edit rng) {
     :found(job) => :filled(job)

@@ -94,7 +94,7 @@ fn fates(text: Str, old_jobs: [Text], max_backtracks: Size = 1000) -> List<Text>
     lines[job.number - 1] = made.jobs[at].map(choice => matrix.label(choice)).join(" ")
   }
 
-  for dropped in made.history.dropped { lines[dropped.job.number - 1] = dropped.reason.message }
+  for dropped in made.history.dropped { lines[dropped.number - 1] = dropped.reason.message }
   lines
 }
 

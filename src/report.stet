@@ -17,6 +17,7 @@ pub type Report {
   pub readonly groups: List<Group>,
   rows: List<Row>,
   pub readonly history: History,
+  last_number: Int,
 }
   claim every entry in @entries { @matrix.allows(entry.job) }
   claim placements.is_table_of(@matrix, jobs_of(@entries), @max_backtracks, @rows)
@@ -49,9 +50,23 @@ pub type Report {
 
   // The table and the groups refer to a job by its name.
   claim has_no_repeats(@entries.map(entry => entry.name))
+  claim every entry in @entries { is_name_for(entry.name, entry.number) }
+  claim every at in 1..@entries.size { @entries[at - 1].number < @entries[at].number }
+
+  // A number that's been used goes only to the job that had it, which keeps its values.
+  claim every entry in @entries {
+    entry.number > @history.old_plan.last_number
+      or @history.old_plan.passes_on(@matrix, entry.number, entry.job)
+  }
+
+  // The next run counts on from a number that's as high as any so far.
+  claim @last_number >= @history.old_plan.last_number
+  claim every entry in @entries { entry.number <= @last_number }
+
+  claim @history.has_true_reasons(@matrix)
 
 // A job, and all that's said about it. Groups are numbered from 1.
-data Entry { name: Text, job: Job, is_required: Bool, group: Int, seconds: Seconds }
+data Entry { number: Int, name: Text, job: Job, is_required: Bool, group: Int, seconds: Seconds }
 
 spec fn jobs_of(entries: [Entry]) -> [Job] { entries.map(entry => entry.job) }
 
@@ -74,13 +89,14 @@ pub const last_job_file = "last-job.txt"
 pub fn Report.new(take matrix: Matrix, plan: Plan, machines: MachineCount) -> Report {
   proved require plan.is_for(matrix)
   claim identical(result.matrix, old matrix) and result.groups.size == machines
-  claim result.max_backtracks == plan.max_backtracks
+  claim result.max_backtracks == plan.max_backtracks and identical(result.history, plan.history)
 
   marks = required_marks(matrix, plan.jobs)
   times = plan.jobs.map(job => matrix.job_seconds(job))
   shares = groups.balance(times, machines, plan.history.kept.map(job => job.group))
   numbers = groups.numbers(shares, times)
   entries = List.filled_by(plan.jobs.size, at => Entry {
+    number: plan.history.number_at(at),
     name: job_name(plan.history.number_at(at)),
     job: plan.jobs[at],
     is_required: marks[at],
@@ -102,11 +118,16 @@ pub fn Report.new(take matrix: Matrix, plan: Plan, machines: MachineCount) -> Re
     groups: shares,
     rows,
     history: plan.history,
+    last_number: plan.history.last_number(plan.jobs.size),
   }
 }
 
+spec fn is_name_for(name: [u8], number: Int) -> Bool {
+  name.size >= 4 and parsed_int(name[4..]) == number
+}
+
 fn job_name(number: Int) -> Text {
-  claim result.size >= 4 and parsed_int(result.bytes[4..]) == number
+  claim is_name_for(result, number)
 
   "job-{number.zero_pad(3)}"
 }
@@ -210,7 +231,7 @@ fn Report.unplaced_table(self) -> Text {
 fn Report.dropped_table(self) -> Text {
   var lines = List<List<Text>>()
   for dropped in @history.dropped {
-    lines.push([job_name(dropped.job.number), dropped.reason.message])
+    lines.push([job_name(dropped.number), dropped.reason.message])
   }
 
   "dropped:\n{unicode.format_table(lines, [])}"
@@ -249,8 +270,7 @@ pub fn Report.files(self) -> List<File> {
   }
 
   if not @history.is_fresh() {
-    contents = "{job_name(@history.last_number(@entries.size))}\n"
-    files.push(File { name: last_job_file, contents })
+    files.push(File { name: last_job_file, contents: "{job_name(@last_number)}\n" })
   }
 
   files
