@@ -597,3 +597,13 @@ test "two runs that keep one folder act as if one ran after the other" with scen
     check_concurrent("m {each("out", "next")} --keep out", "n out --keep out -m 2", busy: ["busy"])
   })
 }
+
+test "whatever fails, a folder that's kept in place has the old plan or the new one"
+    with scenarios {
+  set_time_limit(120s)
+  with_matrix("axis os: bsd\naxis cc: gcc", () => {
+    expect run_command("m out").exit_code == 0
+    write_file("m", "axis os: linux\naxis cc: gcc")
+    check_all_or_nothing("m out --keep out")
+  })
+}

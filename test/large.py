@@ -10,7 +10,11 @@ import subprocess
 from collections import defaultdict
 
 
-def check(widths, forbidden_count, machines):
+def read_jobs():
+    return {path.stem: json.loads(path.read_text()) for path in pathlib.Path("plan").glob("jobs/*")}
+
+
+def check(widths, forbidden_count, machines, options=()):
     rng = random.Random(1)
     axes = [[f"a{axis}=v{value}" for value in range(width)] for axis, width in enumerate(widths)]
     required = [axis[0] for axis in axes]
@@ -25,10 +29,10 @@ def check(widths, forbidden_count, machines):
     lines += ["require " + " ".join(required)]
     pathlib.Path("matrix").write_text("\n".join(lines))
     command = [os.environ["PROGRAM"], "matrix", "plan", "--machines", str(machines)]
-    subprocess.run(command, check=True, stdout=subprocess.DEVNULL)
+    subprocess.run([*command, *options], check=True, stdout=subprocess.DEVNULL)
 
     plan = pathlib.Path("plan")
-    files = {path.stem: json.loads(path.read_text()) for path in plan.glob("jobs/*")}
+    files = read_jobs()
     jobs = {name: [f"{a}={v}" for a, v in file["choices"].items()] for name, file in files.items()}
     holders = defaultdict(set)
     for name, job in jobs.items():
@@ -54,6 +58,21 @@ def check(widths, forbidden_count, machines):
     assert max(loads) - min(loads) <= max(file["seconds"] for file in files.values())
 
 
+def check_kept(widths, forbidden_count, machines):
+    before = read_jobs()
+    check(widths, forbidden_count, machines, ["--keep", "plan"])
+    after = read_jobs()
+    assert before.keys() & after.keys()
+    for name in before.keys() & after.keys():
+        old, new = before[name]["choices"], after[name]["choices"]
+        assert all(old[axis] == new[axis] for axis in old.keys() & new.keys())
+
+    check(widths, forbidden_count, machines, ["--keep", "plan"])
+    assert read_jobs() == after
+
+
 check([10] * 50, forbidden_count=1000, machines=16)
+check_kept([11] + [10] * 50, forbidden_count=50, machines=12)
 check([2] * 200, forbidden_count=0, machines=3)
 check([60, 50, 4], forbidden_count=20, machines=10_000)
+check_kept([61, 50, 3], forbidden_count=20, machines=7)

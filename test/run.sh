@@ -29,3 +29,18 @@ code=0
 grep -q "it's a link" error
 [ -L link ]
 [ "$(ls again/groups | wc -l)" -eq 3 ]
+
+# A kept folder is only read, and may be a link.
+cp -R again before
+"$PROGRAM" --keep link "$example" kept --machines 3 > summary
+grep -qx 'Kept 12, added 0, dropped 0, moved 0.' summary
+diff -r before again
+diff -r again/jobs kept/jobs
+
+# A pipe among the old jobs is refused, and not waited for.
+mkfifo again/jobs/job-013.json
+code=0
+"$PROGRAM" "$example" never --keep again 2> error || code=$?
+[ "$code" -eq 2 ]
+grep -q 'again/jobs/job-013.json' error
+[ ! -e never ]
