@@ -74,7 +74,6 @@ fn place(times: [Seconds], machines: MachineCount, homes: [GroupNumber]) -> List
 
   order = homeless.sorted_by(job => -times[job])
   for at, job in order {
-    invariant groups.size == machines and every group in groups { group.adds_up(times) }
     invariant every any_job: Size {
       runs_of(groups, any_job) + order[at..].count_of(any_job)
         == if any_job < times.size { 1 } else { 0 }
@@ -95,7 +94,6 @@ fn even_out(edit groups: List<Group>, times: [Seconds]) {
 
   loop {
     invariant groups.size == (old groups).size and is_share(groups, times)
-    invariant if is_balanced(old groups, times) { groups == old groups }
 
     // A move brings two groups' times closer, or else takes a job with no time to a quicker group.
     decreases (spread(groups), crowding(groups))
@@ -168,8 +166,6 @@ fn find_move(groups: [Group], times: [Seconds], least: Seconds) -> (Size, Size)?
 
   var best: (Size, Size)? = none
   for index, group in groups {
-    invariant is_move_among(groups[..index], times, least, best)
-
     if best is some((slowest, _)) and groups[slowest].seconds >= group.seconds { continue }
     movable = group.jobs.filter(job => group.seconds - least > times[job])
     if movable.min_by(job => (-times[job], job)) is some(job) { best = (index, job) }

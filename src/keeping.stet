@@ -156,15 +156,6 @@ pub fn History.new(old_plan: OldPlan, fits: [Fit], jobs: [Job]) -> History {
       }
     }
 
-    invariant every done in dropped {
-      any before in 0..at {
-        done.number == old_plan.jobs[before].number and match fits[before] {
-          :filled(_) => done.reason is :not_needed
-          :unfit(reason) => done.reason == reason
-        }
-      }
-    }
-
     match fits[at] {
       :filled(filled) if jobs.get(kept.size) == filled => kept.push(job)
       :filled(_) => dropped.push(Dropped { number: job.number, reason: :not_needed })

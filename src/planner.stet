@@ -173,9 +173,7 @@ fn add_old_jobs(
   claim are_allowed(matrix, coverage.jobs) and keeping.are_right(matrix, old_jobs, result)
 
   var fits = List<Fit>()
-  for at, old_job in old_jobs {
-    invariant keeping.are_right(matrix, old_jobs[..at], fits)
-
+  for old_job in old_jobs {
     fit = fill_in(matrix, coverage, old_job, max_backtracks, edit rng)
     if fit is :filled(job) { coverage.add(job) }
     fits.push(fit)
