@@ -47,6 +47,8 @@ That example has 108 combinations, and the command prints:
 Lines can come in any order. A value can't hold a space or a comma, and a `#` that begins a word
 starts a comment.
 
+Jobs with no time cost nothing, so groups can be lopsided without a time for every job.
+
 ## What it writes
 
 | In the folder | Contents |
@@ -54,6 +56,7 @@ starts a comment.
 | `jobs/job-001.json`, ... | The job's `name`, `required`, `group`, `seconds` and `choices` |
 | `groups/group-1.txt`, ... | The names of one machine's jobs, a line for each. `--machines` sets how many groups there are, and is 1 by default |
 | `coverage.csv` | A row for each permitted pair, with its status and the jobs that have it |
+| `last-job.txt` | Only with `--keep`: the highest name used so far, even by a job that was dropped |
 
 A pair's status is `covered`, `impossible` or `gave-up`. It's impossible if every job with both
 choices would have some other forbidden pair. On very tangled rules the search for a job gives up
@@ -64,9 +67,50 @@ Each run replaces the whole folder. It refuses a folder that holds anything but 
 Edits to a plan's own files can be lost, and so is a file that's added while a run is saving.
 
 It exits with 0 when the plan is written, even if some pairs are unplaced. It exits with 1 if the
-matrix has a mistake or a required job can't be built, 2 for a wrong command line or an unreadable
-file, and 3 if the output can't be written. The summary is printed last, so the plan is already
-in place if that fails, or if a closed pipe ends the command with 141.
+matrix has a mistake or a required job can't be built, 2 for a wrong command line, an unreadable
+file or a plan that can't be kept, and 3 if the output can't be written. The summary is printed
+last, so the plan is already in place if that fails, or if a closed pipe ends the command with 141.
+
+## Keeping an earlier plan
+
+Any edit to the matrix can reshuffle a fresh plan. `--keep FOLDER` starts from the plan there, so
+that jobs keep their names and values, and mostly their machines. FOLDER may be the output folder,
+and otherwise it's only read. After changing `mysql` to `mariadb` in the example:
+
+    out/main examples/server.matrix plan --machines 3 --keep plan
+
+The summary ends with:
+
+    dropped:
+    job-003  a choice is gone
+    job-005  not needed
+    job-006  a choice is gone
+    job-008  a choice is gone
+    job-011  a choice is gone
+
+    12 jobs cover 62 of 63 permitted pairs.
+    Kept 7, added 5, dropped 5, moved 0.
+
+The old jobs are the `.json` files in FOLDER's `jobs`. A removed axis is forgotten, a new one is
+filled in, and times and required marks are worked out afresh. An old job is dropped for the first
+of these reasons that applies:
+
+| Reason | Meaning |
+|-|-|
+| `a choice is gone` | One of its values has left its axis, or none of its axes remain |
+| `ruled out` | It has a forbidden pair, or can't be filled in without one |
+| `the search gave up` | Filling it in used up `--max-backtracks` |
+| `not needed` | Other jobs have all its pairs and meet its `require` lines. New jobs are removed first, and then old ones from the highest number down |
+
+New jobs are added for what the old ones leave unmet, and are numbered on from the highest number
+used so far. They go to the lightest groups, as do jobs whose group is past `--machines`. After
+that, a job moves only while its group takes longer than the lightest would with that job added.
+If no job has a time, each counts as a second.
+
+Nothing is written if FOLDER is missing or has no jobs, or if a job's file or `last-job.txt` is
+unreadable or isn't of the form that the command writes.
+
+Kept plans can grow longer than fresh ones. A run without `--keep` starts again from `job-001`.
 
 ## What's proved, and what's tested
 
@@ -102,11 +146,19 @@ Of the plan:
   any one of the first group's jobs added.
 - Planning always ends. The proof doesn't say how soon.
 
+All of that holds for a kept plan too. And given the old jobs and the last number that were read:
+
+- A job's number is either higher than any used so far, or that of an old job whose value it has on
+  every axis that stays. The jobs are in order of number.
+- The new last number is no lower than the old one, or than any job's. Saving it and reading it
+  back, which a chain of plans relies on, are only tested.
+- A dropped job's reason is `a choice is gone` just when that's so. If it's `ruled out`, it is.
+
 Of saving it:
 
 - The files that are handed over to be saved come from that plan, for the text that was read and
-  the options that were given. The record for a job's file has that job's name, mark, group, time
-  and choices.
+  the options that were given, starting from the old plan that was read, or from none. The record
+  for a job's file has that job's name, mark, group, time and choices.
 - The folder is replaced only after a check that the matrix isn't in it, and that it was missing,
   was empty, or listed only a plan's names and had a plan's table that they agreed with. What
   counts as those, and where the matrix is, are only tested.
@@ -119,9 +171,15 @@ These are only tested:
 - The text of the summary and the files, and the files' names. For small generated matrices, the
   files are read back and compared with trying every combination, and the summary with the files.
 - That all the files handed over are written, and to the folder that was named.
+- Reading the plan that `--keep` names, and refusing one that isn't of the command's form.
+- That each old job is kept or listed as dropped, and that `the search gave up` and `not needed` are
+  right. That new jobs are added only for what's unmet, and are numbered without gaps.
+- Which groups a kept plan's jobs end in. They're compared with a slow model.
+- That keeping a plan with no given-up pair, with the same matrix and options, changes no job and
+  no group.
 - That the search seldom gives up, and that any other pair is swapped into a job that can take it.
-- That plans are short. They aren't always the shortest: 13 axes of 3 values take 20 jobs or fewer,
-  where 15 would do.
+- That fresh plans are short. They aren't always the shortest: 13 axes of 3 values take 20 jobs or
+  fewer, where 15 would do.
 - That the check of the folder tells your files from a plan's, and that a crash, a failing disk or
   a second run leaves the old plan or the new one.
 - Size. 50 axes of 10 values take about a second, and 30 axes of 30 values about 13 seconds.
