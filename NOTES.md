@@ -1,10 +1,11 @@
 # Notes
 
 ## Open questions
-- **How close to "the form that the command writes" must an old job's file be?** Here it's JSON with
-  just the five fields, a name as the command spells it (not `job-1`, `job-0001` or `job-000`), a
-  group from 1 and a time from 0. Spacing, the order of fields and the number of choices don't
-  matter. The alternative is to compare bytes, which would refuse a plan that a formatter has seen.
+- **What should `--rename` do to an axis that's in both the old plan and the matrix?** Taken word
+  for word, it could change a kept job's value there, and a swap that's left in a script would swap
+  again on every run. Rules 8 and 9 forbid those, so they win, as the last three rules below say.
+  The cost is that a swap or a chain of axes that share values takes more than one run. The
+  alternative is to always obey the rename, and make it an exception to both rules.
 
 ## Rules that must always hold
 1. No job has two choices that I said can't go together, and each has one choice from every axis.
@@ -26,6 +27,9 @@
 9. Keeping a plan that has no given-up pair, with the same matrix and options, changes no job and no
    group.
 10. A kept plan obeys every rule that a fresh one must.
+11. If my only edit is one axis's name, I give it with `--rename`, and the plan had no given-up
+    pair, then with the same other options no job is added, dropped or moved, and each tests just
+    what it did.
 
 ## Other rules
 - The same matrix, options and old jobs always give the same plan. Without `--keep`, any edit to the
@@ -60,3 +64,14 @@
 - The line end in `last-job.txt` is LF.
 - A job's number has to fit in 63 bits. A run that would need a higher one exits with 2.
 - The numbers in the summary's `Kept` line have no commas in them.
+- An old job's file is JSON with just the five fields, a name as the command spells it (not `job-1`,
+  `job-0001` or `job-000`), a group from 1 and a time from 0. Spacing, the order of fields and the
+  number of choices don't matter.
+- Renames are made all at once, so their order doesn't matter, and no choice is renamed twice.
+- An axis that a rename names *stays* if the matrix has it under the same name, with a value that
+  some old job has on it. If OLD stays, a job keeps its choice there too. Otherwise an axis called
+  OLD in the matrix is a new one.
+- If OLD and NEW both stay, a job that has a choice on each keeps both as they are.
+- A rename exits with 2 if NEW stays, and a job's choice on OLD is a value of NEW other than the one
+  that it has there. It doesn't if OLD stays too and isn't another rename's NEW, since that's just a
+  rename that has been made already.
