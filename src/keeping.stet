@@ -113,6 +113,10 @@ pub fn OldPlan.add(edit self, take job: OldJob) {
 
 pub fn OldPlan.note_used(edit self, number: JobNumber) { @last_number = max(@last_number, number) }
 
+pub fn OldPlan.set_choices(edit self, at: Size, take choices: Map<Text, Text>) {
+  @jobs[at].choices = choices
+}
+
 // Its choices on the axes that remain. It's none if one of them is gone, or if no axis remains.
 pub fn OldJob.choices_in(self, matrix: Matrix) -> List<Choice>? {
   claim (result is none) == @has_lost_a_choice(matrix)

@@ -260,7 +260,7 @@ fn Statement.read_axis(self, edit matrix: Matrix) {
   }
 }
 
-fn is_axis_name(name: Str) -> Bool {
+pub fn is_axis_name(name: Str) -> Bool {
   [first, ..] = name.char_list() else return false
   unicode.is_letter(first)
     and name.chars.all(c => unicode.is_letter(c) or c is '0'..='9' | '_' | '-' | '.')
