@@ -10,6 +10,7 @@ import ./matrix { Matrix }
 import ./output
 import ./parser
 import ./planner { Plan, Refusal }
+import ./renaming { BadRename, Rename }
 import ./report { Report }
 
 // Builds a short list of jobs in which every permitted pair of choices meets, and writes it to
@@ -20,14 +21,19 @@ data Options {
   machines: MachineCount = 1,     // share the jobs among N groups
   max_backtracks: Size = 10_000,  // give up the search for one job after N dead ends
   keep: cli.File?,                // keep the jobs of the plan in FOLDER, which may be OUT
+  renames: List<cli.AnyText>,     // with --keep, the axis OLD is now called NEW
 }
 
 Options is cli.Cli {
-  matrix as "MATRIX", out as "OUT", machines as "-m --machines", keep as "--keep FOLDER"
+  matrix as "MATRIX",
+  out as "OUT",
+  machines as "-m --machines",
+  keep as "--keep FOLDER",
+  renames as "--rename OLD=NEW"
 }
 
 // The ways that a run can fail. Each holds the message for the user.
-type Failure = bad_matrix(Text) | read_failed(Text) | write_failed(Text)
+type Failure = bad_matrix(Text) | bad_rename(Text) | read_failed(Text) | write_failed(Text)
 
 fn read_matrix(file: cli.File) -> Matrix {
   text = io.read_text(file.path()) catch e { fail Failure.read_failed(e.unquoted()) }
@@ -63,6 +69,18 @@ fn busy(folder: cli.File) -> Failure {
   :write_failed("{folder.text()} is busy: its plan changed during this run, so nothing was saved")
 }
 
+fn read_renames(options: Options) -> List<Rename> {
+  if options.keep is none and not options.renames.is_empty() {
+    fail Failure.bad_rename("--rename needs --keep")
+  }
+
+  renaming.parse(options.renames.map(given => given.text())) catch e { fail bad_rename(e) }
+}
+
+fn bad_rename(rename: BadRename) -> Failure {
+  :bad_rename("--rename {rename.given}: {rename.problem}")
+}
+
 fn make_plan(matrix: Matrix, old_plan: OldPlan, options: Options) -> Plan {
   plan = planner.plan(matrix, options.max_backtracks, old_plan) catch refusal {
     fail Failure.bad_matrix(explain(refusal, matrix, options.matrix.text()))
@@ -88,16 +106,17 @@ fn explain(refusal: Refusal, matrix: Matrix, file: Str) -> Text {
   }
 }
 
-fn save_plan(report: Report, options: Options) {
+// `old_plan` is as it was read, before any renames.
+fn save_plan(report: Report, old_plan: OldPlan, options: Options) {
   out = options.out
   output.save(out.path(), report.files(), options.matrix.path(), () => {
-    check_unchanged(options.keep, report.history.old_plan)
+    check_unchanged(options.keep, old_plan)
   }) catch e {
     fail Failure.write_failed(match e {
       Failure(failure) => fail failure
       output.ForeignEntry(entry) => {
         // A job looks foreign if another run has just dropped it.
-        check_unchanged(options.keep, report.history.old_plan)
+        check_unchanged(options.keep, old_plan)
         "{out.text()} wasn't replaced, because it holds {entry.name}, which isn't part of a plan"
       }
       output.HoldsMatrix(_) => "{out.text()} wasn't replaced, because the matrix is there"
@@ -120,25 +139,40 @@ fn run(options: Options) {
     }
   }
 
-  // It starts from the plan that was read for --keep, or else from nothing.
+  // It starts from the plan that was read for --keep, with any renames made, or else from nothing.
   claim before output.save(_, files, _, _) {
     any Report.files(report) returned made {
       files == made
         and if options.keep is none {
           report.history.old_plan.jobs.is_empty() and report.history.old_plan.last_number == 0
         } else {
-          any input.read_plan(_) returned old_plan { identical(report.history.old_plan, old_plan) }
+          any input.read_plan(_) returned old_plan {
+            if options.renames.is_empty() {
+              identical(report.history.old_plan, old_plan)
+            } else {
+              any renaming.parse(_) returned renames {
+                any renaming.follow(followed, matrix, source) returned renamed {
+                  followed == renames
+                    and identical(matrix, report.matrix)
+                    and identical(source, old_plan)
+                    and identical(report.history.old_plan, renamed)
+                }
+              }
+            }
+          }
         }
     }
   }
 
   claim if succeeds { output.save returned _ }
 
+  renames = read_renames(options)
   matrix = read_matrix(options.matrix)
   old_plan = read_old_plan(options.keep)
-  plan = make_plan(matrix, old_plan, options)
+  renamed = renaming.follow(renames, matrix, old_plan) catch e { fail bad_rename(e) }
+  plan = make_plan(matrix, renamed, options)
   report = Report.new(matrix, plan, options.machines)
-  save_plan(report, options)
+  save_plan(report, old_plan, options)
   io.with_stdout(add => add(report.summary())) catch e {
     fail Failure.write_failed("the summary is incomplete: {e.unquoted()}")
   }
@@ -153,7 +187,7 @@ fn main() -> u8 {
   run(options) catch failure {
     return match failure {
       :bad_matrix(message) => complain(1, message)
-      :read_failed(message) => complain(2, message)
+      :bad_rename(message) | :read_failed(message) => complain(2, message)
       :write_failed(message) => complain(3, message)
     }
   }

@@ -607,3 +607,115 @@ test "whatever fails, a folder that's kept in place has the old plan or the new 
     check_all_or_nothing("m out --keep out")
   })
 }
+
+const databases = "axis os: linux, macos\naxis database: pg, mysql, sqlite\ntime 300s\n"
+
+fn write_db_jobs() {
+  write_old_job("job-001", 1, "os=linux db=sqlite")
+  write_old_job("job-002", 2, "os=macos db=pg")
+  write_old_job("job-003", 2, "os=linux db=mysql")
+  write_old_job("job-005", 1, "os=macos db=sqlite")
+  write_old_job("job-006", 1, "os=linux db=pg")
+  write_old_job("job-008", 2, "os=macos db=mysql")
+}
+
+test "a kept plan follows an axis to its new name, and the option can stay" with scenarios {
+  summary = """
+    job      group  time  os     database
+    job-001      1    5m  linux  sqlite
+    job-002      2    5m  macos  pg
+    job-003      2    5m  linux  mysql
+    job-005      1    5m  macos  sqlite
+    job-006      1    5m  linux  pg
+    job-008      2    5m  macos  mysql
+
+    group  jobs  time
+    1         3   15m
+    2         3   15m
+
+    6 jobs cover 6 of 6 permitted pairs.
+    Kept 6, added 0, dropped 0, moved 0.
+
+    """
+  with_matrix(databases, () => {
+    write_db_jobs()
+    expect summary_of("m plan -m 2 --keep old --rename db=database") == summary
+    expect read_file("plan/jobs/job-001.json") is some(job)
+      and job.contains(`"database": "sqlite"`)
+      and not job.contains(`"db"`)
+    expect summary_of("m plan -m 2 --keep plan --rename db=database") == summary
+  })
+}
+
+test "jobs are still dropped when several axes are renamed" with scenarios {
+  text = """
+    axis database: pg, sqlite, maria
+    axis platform: linux, macos
+    forbid database=maria platform=macos
+    forbid database=pg platform=macos
+    require database=pg
+    time 300s
+    time platform=macos 240s
+    """
+  with_matrix(text, () => {
+    write_db_jobs()
+    expect summary_of("m plan -m 2 --keep old --rename os=platform --rename db=database") == """
+      job      group  time  database  platform
+      job-001      1    5m  sqlite    linux
+      job-005      2    9m  sqlite    macos
+      job-006      1    5m  pg        linux     (required)
+      job-009      2    5m  maria     linux
+
+      group  jobs  time
+      1         2   10m
+      2         2   14m
+
+      dropped:
+      job-002  ruled out
+      job-003  a choice is gone
+      job-008  a choice is gone
+
+      4 jobs cover 4 of 4 permitted pairs.
+      Kept 3, added 1, dropped 3, moved 1.
+
+      """
+  })
+}
+
+test "--rename needs --keep" with scenarios {
+  with_matrix(databases, () => {
+    expect run_command("m plan --rename {each("db=database", "db")}")
+      == refusal(2, "--rename needs --keep")
+    expect read_file("plan/coverage.csv") is none
+  })
+}
+
+test "a rename that's wrong is shown as it was given" with scenarios {
+  malformed = "expected OLD=NEW, with two different axis names"
+  (earlier, given, problem) = each(
+    ("", "db:database", malformed),
+    ("", "-db=database", malformed),
+    ("", "os=os", malformed),
+    ("--rename db=database", "store=database", "two axes are renamed to database"),
+    ("--rename db=database", "db=os", "db is renamed twice"),
+    ("", "db=Database", "the matrix has no axis Database"),
+    ("", "bd=database", "no old job has a choice on bd or on database"),
+  )
+  with_matrix(databases, () => {
+    write_db_jobs()
+    expect run_command("m plan --keep old {earlier} --rename {given}")
+      == refusal(2, "--rename {given}: {problem}")
+    expect read_file("plan/coverage.csv") is none
+  })
+}
+
+test "two runs that rename an axis in one folder act as if one ran after the other" with scenarios {
+  set_time_limit(120s)
+  with_matrix("axis os: linux, bsd\naxis cc: gcc", () => {
+    expect run_command("m out").exit_code == 0
+    write_file("m", "axis system: macos, bsd, linux\naxis cc: gcc")
+    write_file("n", "axis system: windows, bsd, linux\naxis cc: gcc")
+    options = "--keep out --rename os=system"
+    check_concurrent("m out {options}", "n out {options}", busy: ["busy"])
+  })
+}
