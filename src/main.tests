@@ -719,3 +719,36 @@ test "two runs that rename an axis in one folder act as if one ran after the oth
     check_concurrent("m out {options}", "n out {options}", busy: ["busy"])
   })
 }
+
+test "a rename whose OLD is still an axis isn't made a second time" with scenarios {
+  (text, renames) = each(
+    ("axis db: linux, macos\naxis os: pg, mysql, sqlite", "os=db --rename db=os"),
+    ("axis db: linux, macos\naxis store: pg, mysql, sqlite", "os=db --rename db=store"),
+    ("axis os: linux, macos\naxis db: big, small\naxis store: pg, mysql, sqlite", "db=store"),
+    ("axis os: linux, macos\naxis db: pg, mysql, sqlite\naxis host: linux, macos", "os=host"),
+  )
+  with_matrix(text, () => {
+    write_db_jobs()
+    expect not summary_of("m plan -m 2 --keep old --rename {renames}").contains("a choice is gone")
+    table = read_file("plan/coverage.csv")
+    expect summary_of("m plan -m 2 --keep plan --rename {renames}")
+      .ends_with("added 0, dropped 0, moved 0.\n")
+    expect read_file("plan/coverage.csv") == table
+  })
+}
+
+test "axes that share values are swapped by way of spare names, and not at once" with scenarios {
+  with_matrix("axis a: on, off\naxis b: on, off", () => {
+    expect run_command("m out").exit_code == 0
+    table = read_file("out/coverage.csv") else panic("the plan was written")
+    write_file("m", "axis b: on, off\naxis a: on, off")
+    expect run_command("m out --keep out --rename a=b --rename b=a")
+      == refusal(2, "--rename a=b: an old job already has b=off, and this would change it to on")
+    expect read_file("out/coverage.csv") == table
+
+    write_file("spare", "axis x: on, off\naxis y: on, off")
+    expect run_command("spare out --keep out --rename a=x --rename b=y").exit_code == 0
+    expect run_command("m out --keep out --rename x=b --rename y=a").exit_code == 0
+    expect read_file("out/coverage.csv") == table.replace("\na=", "\nb=").replace(",b=", ",a=")
+  })
+}

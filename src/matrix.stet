@@ -187,6 +187,10 @@ pub fn Matrix.find_choice(self, axis: Size, name: Str) -> Choice? {
   try @axes[axis].choices.first_where(choice => @values[choice].name == name)
 }
 
+pub fn Matrix.offers(self, axis: Str, value: Str) -> Bool {
+  @find_axis(axis) is some(at) and @find_choice(at, value) is not none
+}
+
 // A choice as the user writes it, such as os=linux.
 pub fn Matrix.label(self, choice: Choice) -> Text {
   "{@axes[@axis_of(choice)].name}={@values[choice].name}"

@@ -39,9 +39,18 @@ fn Rename.refusal(self, take problem: Text) -> BadRename {
 pub fn follow(renames: [Rename], matrix: Matrix, plan: OldPlan) -> OldPlan {
   if renames.is_empty() { return plan }
   for rename in renames { rename.check_names(matrix, plan.jobs) }
+  staying = staying_axes(matrix, plan.jobs)
+  for rename in renames {
+    if staying.has(rename.to) and not rename.is_already_made(renames, staying) {
+      rename.check_values(matrix, plan.jobs)
+    }
+  }
 
   var renamed = plan
-  for at, job in plan.jobs { renamed.set_choices(at, new_choices(job, renames, matrix)) }
+  for at, job in plan.jobs {
+    renamed.set_choices(at, new_choices(job, renames, matrix, staying))
+  }
+
   renamed
 }
 
@@ -52,22 +61,58 @@ fn Rename.check_names(self, matrix: Matrix, jobs: [OldJob]) {
   }
 }
 
-fn new_choices(job: OldJob, renames: [Rename], matrix: Matrix) -> Map<Text, Text> {
+// An axis that has none of the old jobs' values is another axis, which has only taken the name.
+fn staying_axes(matrix: Matrix, jobs: [OldJob]) -> Set<Text> {
+  var staying = Set<Text>()
+  for axis in matrix.axes {
+    if jobs.any(
+      job => job.choices.get(axis.name) is some(value) and matrix.offers(axis.name, value)
+    ) {
+      staying.add(axis.name)
+    }
+  }
+
+  staying
+}
+
+// Given that NEW stays: OLD's choices are where they belong, unless others are to replace them.
+fn Rename.is_already_made(self, renames: [Rename], staying: Set<Text>) -> Bool {
+  staying.has(@from) and not renames.any(other => other.to == @from)
+}
+
+// Obeying would change a job's value on NEW, and ignoring the rename would lose its value on OLD.
+fn Rename.check_values(self, matrix: Matrix, jobs: [OldJob]) {
+  for job in jobs {
+    own = job.choices.get(@to) else continue
+    moved = job.choices.get(@from) else continue
+    if moved != own and matrix.offers(@to, moved) {
+      fail @refusal("an old job already has {@to}={own}, and this would change it to {moved}")
+    }
+  }
+}
+
+fn new_choices(
+  job: OldJob,
+  renames: [Rename],
+  matrix: Matrix,
+  staying: Set<Text>,
+) -> Map<Text, Text> {
   var choices = Map<Text, Text>()
   for axis in matrix.axes {
-    if new_choice(job, axis.name, renames) is some(value) { choices[axis.name] = value }
+    if new_choice(job, axis.name, renames, staying) is some(value) { choices[axis.name] = value }
   }
 
   choices
 }
 
 // What counts as the job's choice on this axis of the matrix.
-fn new_choice(job: OldJob, axis: Str, renames: [Rename]) -> Text? {
+fn new_choice(job: OldJob, axis: Str, renames: [Rename], staying: Set<Text>) -> Text? {
   if renames.first_where(rename => rename.to == axis) is some(rename)
-      and job.choices.get(rename.from) is some(value) {
-    return value
+      and job.choices.get(rename.from) is some(moved) {
+    keeps_both = job.choices.has(axis) and staying.has(axis) and staying.has(rename.from)
+    if not keeps_both { return moved }
   }
 
-  if renames.any(rename => rename.from == axis) { return none }
+  if not staying.has(axis) and renames.any(rename => rename.from == axis) { return none }
   job.choices.get(axis)
 }

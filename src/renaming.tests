@@ -44,3 +44,29 @@ test "a new axis can take the name that another has left" {
 test "an axis can take the name of one that was removed" {
   expect followed("db=database", databases, ["db=pg database=large"]) == old_plan(["database=pg"])
 }
+
+const compilers = "axis cc: gcc, clang\naxis host: gcc, clang\n"
+
+test "if OLD stays, a job has its choice on both, even one that's gone" {
+  expect followed("cc=host", compilers, ["cc=clang", "cc=icc"])
+    == old_plan(["cc=clang host=clang", "cc=icc host=icc"])
+}
+
+test "if both axes stay, a job that has both keeps them" {
+  expect followed("cc=host", compilers, ["cc=clang host=gcc", "cc=clang"])
+    == old_plan(["cc=clang host=gcc", "cc=clang host=clang"])
+}
+
+test "a rename that would change a value on an axis that stays is refused" {
+  (renames, job, blamed) = each(
+    ("build=host", "build=gcc host=clang", "build=host"),
+    ("cc=host host=cc", "cc=gcc host=clang", "cc=host"),
+    ("cc=host build=cc", "build=gcc cc=clang", "build=cc"),
+  )
+  expect followed(renames, compilers, [job]) fails BadRename { given, .. } and given == blamed
+}
+
+test "a rename onto an axis that stays is made if each job agrees or is dropped" {
+  expect followed("build=host", compilers, ["build=gcc host=gcc", "build=icc host=gcc"])
+    == old_plan(["host=gcc", "host=icc"])
+}
