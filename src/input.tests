@@ -3,6 +3,7 @@
 import system { FakeDisk }
 import ./parser
 import ./planner
+import ./renaming { Rename }
 import ./report { File, Report }
 import ./samples { Sample, any_has_all }
 
@@ -14,11 +15,19 @@ type Runs = List<Run> where 2 <= it.size <= 5
 
 data Run { sample: Sample, lengths: [ShortTime; 2], machines: FewMachines, is_patient: Bool }
 
-fn Run.report(self, old_plan: OldPlan) -> Report {
+// The renames are made in the matrix too.
+fn Run.report(self, old_plan: OldPlan, renames: [Rename] = []) -> Report {
   times = "time a0=v0 {@lengths[0]}s\ntime a1=v0 {@lengths[1]}s"
-  matrix = parser.parse(@sample.file() + times)
-  plan = planner.plan(matrix, if @is_patient { 1000 } else { 0 }, old_plan)
+  matrix = parser.parse(with_names(@sample.file() + times, renames))
+  renamed = renaming.follow(renames, matrix, old_plan)
+  plan = planner.plan(matrix, if @is_patient { 1000 } else { 0 }, renamed)
   Report.new(matrix, plan, @machines)
+}
+
+fn with_names(text: Str, renames: [Rename]) -> Text {
+  var edited: Text = text
+  for rename in renames { edited = edited.replace(rename.from, rename.to) }
+  edited
 }
 
 fn read_back(files: [File]) -> OldPlan {
@@ -129,5 +138,31 @@ test "keeping a fresh or a kept plan with the same matrix changes no job and no 
     if files[0].contents.contains("gave-up") { continue }
     again = run.report(old_plan).files()
     expect again.filter(file => file.name.has('/')) == files.filter(file => file.name.has('/'))
+  }
+}
+
+test "renaming axes changes nothing but their names, however often it's done" (
+  runs: Runs,
+  is_renamed: [Bool; 5],
+) {
+  var old_plan = OldPlan.new()
+  for run in runs {
+    made = run.report(old_plan) catch _ { continue }
+    files = made.files()
+    old_plan = read_back(files)
+    if files[0].contents.contains("gave-up") { continue }
+
+    var renames = List<Rename>()
+    for axis in 0..run.sample.axes().size {
+      if is_renamed[axis] { renames.push(Rename { from: "a{axis}", to: "b{axis}" }) }
+    }
+
+    expected = files
+      .filter(file => file.name.has('/'))
+      .map(file => File { ..file, contents: with_names(file.contents, renames) })
+    once = run.report(old_plan, renames).files()
+    twice = run.report(read_back(once), renames).files()
+    expect once.filter(file => file.name.has('/')) == expected
+    expect twice.filter(file => file.name.has('/')) == expected
   }
 }

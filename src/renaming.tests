@@ -70,3 +70,84 @@ test "a rename onto an axis that stays is made if each job agrees or is dropped"
   expect followed("build=host", compilers, ["build=gcc host=gcc", "build=icc host=gcc"])
     == old_plan(["host=gcc", "host=icc"])
 }
+
+type Few = Int where 0 <= it <= 3
+
+// Swaps, chains and reused names, among so few axes and values that they often clash.
+data Tangle {
+  axes: [[Few; 2]?; 4],  // by axis, its values in the matrix
+  jobs: [[Few?; 4]; 2],  // by job and axis
+  targets: [Few?; 4],    // by axis, what it's renamed to
+}
+
+fn Tangle.matrix(self) -> Matrix {
+  var text = ""
+  for axis, values in @axes {
+    [first, second] = values else continue
+    text.add("axis a{axis}: {Set.of([first, second]).map(value => "v{value}").join(", ")}\n")
+  }
+
+  parser.parse(text)
+}
+
+fn Tangle.plan(self) -> OldPlan {
+  old_plan(@jobs.map(values => {
+    var labels = ""
+    for axis, choice in values {
+      if choice is some(value) { labels.add("a{axis}=v{value} ") }
+    }
+
+    labels
+  }))
+}
+
+// It leaves out those that the ticket refuses.
+fn Tangle.renames(self) -> List<Rename> {
+  var renames = List<Rename>()
+  for from, target in @targets {
+    to = target else continue
+    if to == from or @targets[..from].has(to) or @axes[to] is none { continue }
+    if @jobs.all(job => job[from] is none and job[to] is none) { continue }
+    renames.push(Rename { from: "a{from}", to: "a{to}" })
+  }
+
+  renames
+}
+
+// The ticket, word for word.
+fn obeyed(job: OldJob, renames: [Rename]) -> Map<Text, Text> {
+  var choices = job.choices.filter((axis, _) => not renames.any(rename => rename.from == axis))
+  for rename in renames {
+    if job.choices.get(rename.from) is some(value) { choices[rename.to] = value }
+  }
+
+  choices
+}
+
+fn stays_in(matrix: Matrix, plan: OldPlan, axis: Str) -> Bool {
+  labels = List.filled_by(matrix.values.size, choice => matrix.label(choice))
+  plan.jobs.any(job => job.choices.get(axis) is some(value) and labels.has("{axis}={value}"))
+}
+
+test "renames are obeyed, but never change a value on an axis that stays" (tangle: Tangle) {
+  (matrix, plan, renames) = (tangle.matrix(), tangle.plan(), tangle.renames())
+  renamed = follow(renames, matrix, plan) catch refusal {
+    (_, some(axis)) = refusal.given.cut('=') else panic("a rename is OLD=NEW")
+    expect stays_in(matrix, plan, axis)
+    expect plan.jobs.any(
+      job => job.choices.has(axis) and obeyed(job, renames).get(axis) != job.choices.get(axis)
+    )
+    return
+  }
+
+  for at, job in plan.jobs {
+    for axis in matrix.axes {
+      after = renamed.jobs[at].choices.get(axis.name)
+      if stays_in(matrix, plan, axis.name) and job.choices.has(axis.name) {
+        expect after == job.choices.get(axis.name) or renamed.jobs[at].choices_in(matrix) is none
+      } else {
+        expect after == obeyed(job, renames).get(axis.name)
+      }
+    }
+  }
+}
