@@ -150,13 +150,8 @@ fn run(options: Options) {
             if options.renames.is_empty() {
               identical(report.history.old_plan, old_plan)
             } else {
-              any renaming.parse(_) returned renames {
-                any renaming.follow(followed, matrix, source) returned renamed {
-                  followed == renames
-                    and identical(matrix, report.matrix)
-                    and identical(source, old_plan)
-                    and identical(report.history.old_plan, renamed)
-                }
+              any renaming.follow(_, _, source) returned renamed {
+                identical(source, old_plan) and identical(report.history.old_plan, renamed)
               }
             }
           }
@@ -164,9 +159,15 @@ fn run(options: Options) {
     }
   }
 
+  claim before renaming.follow(followed, target, _) {
+    (any renaming.parse(_) returned parsed { followed == parsed })
+      and any parser.parse(_) returned parsed { identical(target, parsed) }
+  }
+
   claim if succeeds { output.save returned _ }
 
   renames = read_renames(options)
+  prove renames.size == options.renames.size
   matrix = read_matrix(options.matrix)
   old_plan = read_old_plan(options.keep)
   renamed = renaming.follow(renames, matrix, old_plan) catch e { fail bad_rename(e) }

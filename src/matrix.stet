@@ -73,6 +73,12 @@ pub spec fn Matrix.labels(self) -> [Label] {
   })
 }
 
+pub spec fn Matrix.has_label(self, axis: [u8], name: [u8]) -> Bool {
+  any value in @values {
+    @axes.get(value.axis) is some(own) and own.name == axis and value.name == name
+  }
+}
+
 pub spec fn Matrix.forbids(self, first: Choice, second: Choice) -> Bool {
   first < @values.size and second < @values.size and @forbidden[first][second]
 }
@@ -188,6 +194,8 @@ pub fn Matrix.find_choice(self, axis: Size, name: Str) -> Choice? {
 }
 
 pub fn Matrix.offers(self, axis: Str, value: Str) -> Bool {
+  claim result == @has_label(axis, value)
+
   @find_axis(axis) is some(at) and @find_choice(at, value) is not none
 }
 

@@ -8,7 +8,33 @@ pub data Rename { from: Text, to: Text }
 // `given` is the rename as it was written on the command line.
 pub data BadRename { given: Text, problem: Text }
 
+spec fn has_distinct_targets(renames: [Rename]) -> Bool {
+  every later in 0..renames.size {
+    every earlier in 0..later { renames[earlier].to != renames[later].to }
+  }
+}
+
+// The matrix has an axis of this name, with a value that some old job has on it.
+spec fn stays(matrix: Matrix, jobs: [OldJob], axis: Text) -> Bool {
+  any job in jobs {
+    job.choices.get(axis) is some(value) and matrix.has_label(axis, value)
+  }
+}
+
+// If a job has a choice on each, and they differ, then the one on OLD isn't a value of NEW.
+spec fn Rename.is_harmless(self, matrix: Matrix, jobs: [OldJob]) -> Bool {
+  every job in jobs {
+    if job.choices.get(@to) is some(own) and job.choices.get(@from) is some(moved) {
+      moved == own or not matrix.has_label(@to, moved)
+    }
+  }
+}
+
 pub fn parse(arguments: [Text]) -> List<Rename> {
+  claim if succeeds {
+    has_distinct_targets(result) and result.size == arguments.size
+  }
+
   var renames = List<Rename>()
   for given in arguments {
     rename = parse_one(given)
@@ -37,10 +63,70 @@ fn Rename.refusal(self, take problem: Text) -> BadRename {
 }
 
 pub fn follow(renames: [Rename], matrix: Matrix, plan: OldPlan) -> OldPlan {
+  proved require has_distinct_targets(renames)
+  claim if renames.is_empty() { succeeds and identical(result, plan) }
+  claim if succeeds {
+    result.last_number == plan.last_number
+      and result.jobs.size == plan.jobs.size
+      and every at, job in plan.jobs {
+        result.jobs[at].number == job.number and result.jobs[at].group == job.group
+      }
+  }
+
+  // A choice on OLD counts on NEW, unless the job has one on each and both axes stay.
+  claim if succeeds {
+    every at, job in plan.jobs {
+      every rename in renames {
+        not job.choices.has(rename.from)
+          or result.jobs[at].choices.get(rename.to) == job.choices.get(rename.from)
+          or (job.choices.has(rename.to)
+            and stays(matrix, plan.jobs, rename.from)
+            and stays(matrix, plan.jobs, rename.to))
+      }
+    }
+  }
+
+  // A rename means nothing to other axes, or to a job that has no choice on OLD.
+  claim if succeeds {
+    every at, job in plan.jobs {
+      every axis in matrix.axes {
+        result.jobs[at].choices.get(axis.name) == job.choices.get(axis.name)
+          or any rename in renames {
+            job.choices.has(rename.from) and (axis.name == rename.from or axis.name == rename.to)
+          }
+      }
+    }
+  }
+
+  // Whatever the renames, a job that can be kept has its old value on every axis that stays.
+  claim if succeeds {
+    every at, job in plan.jobs {
+      every axis in matrix.axes {
+        if job.choices.has(axis.name) and stays(matrix, plan.jobs, axis.name) {
+          result.jobs[at].choices.get(axis.name) == job.choices.get(axis.name)
+            or result.jobs[at].has_lost_a_choice(matrix)
+        }
+      }
+    }
+  }
+
   if renames.is_empty() { return plan }
-  for rename in renames { rename.check_names(matrix, plan.jobs) }
+  for at, rename in renames {
+    invariant every done in renames[..at] {
+      any axis in matrix.axes { axis.name == done.to }
+    }
+
+    rename.check_names(matrix, plan.jobs)
+  }
+
   staying = staying_axes(matrix, plan.jobs)
-  for rename in renames {
+  for at, rename in renames {
+    invariant every done in renames[..at] {
+      if staying.has(done.to) {
+        staying.has(done.from) or done.is_harmless(matrix, plan.jobs)
+      }
+    }
+
     if staying.has(rename.to) and not rename.is_already_made(renames, staying) {
       rename.check_values(matrix, plan.jobs)
     }
@@ -48,7 +134,22 @@ pub fn follow(renames: [Rename], matrix: Matrix, plan: OldPlan) -> OldPlan {
 
   var renamed = plan
   for at, job in plan.jobs {
+    invariant renamed.jobs.size == plan.jobs.size and every done in 0..at {
+      every axis in matrix.axes {
+        renamed.jobs[done].choices.get(axis.name)
+          == new_choice(plan.jobs[done], axis.name, renames, staying)
+      }
+    }
+
     renamed.set_choices(at, new_choices(job, renames, matrix, staying))
+  }
+
+  prove every job in renamed.jobs {
+    every axis in matrix.axes {
+      if job.choices.get(axis.name) is some(value) and not matrix.has_label(axis.name, value) {
+        job.has_lost_a_choice(matrix)
+      }
+    }
   }
 
   renamed
@@ -63,13 +164,15 @@ fn Rename.check_names(self, matrix: Matrix, jobs: [OldJob]) {
 
 // An axis that has none of the old jobs' values is another axis, which has only taken the name.
 fn staying_axes(matrix: Matrix, jobs: [OldJob]) -> Set<Text> {
+  claim every axis: Text { result.has(axis) == stays(matrix, jobs, axis) }
+
   var staying = Set<Text>()
   for axis in matrix.axes {
-    if jobs.any(
-      job => job.choices.get(axis.name) is some(value) and matrix.offers(axis.name, value)
-    ) {
-      staying.add(axis.name)
-    }
+    has_old_value = jobs.any(job => {
+      job.choices.get(axis.name) is some(value) and matrix.offers(axis.name, value)
+    })
+
+    if has_old_value { staying.add(axis.name) }
   }
 
   staying
@@ -82,6 +185,8 @@ fn Rename.is_already_made(self, renames: [Rename], staying: Set<Text>) -> Bool {
 
 // Obeying would change a job's value on NEW, and ignoring the rename would lose its value on OLD.
 fn Rename.check_values(self, matrix: Matrix, jobs: [OldJob]) {
+  claim succeeds == @is_harmless(matrix, jobs)
+
   for job in jobs {
     own = job.choices.get(@to) else continue
     moved = job.choices.get(@from) else continue
@@ -97,6 +202,10 @@ fn new_choices(
   matrix: Matrix,
   staying: Set<Text>,
 ) -> Map<Text, Text> {
+  claim every axis in matrix.axes {
+    result.get(axis.name) == new_choice(job, axis.name, renames, staying)
+  }
+
   var choices = Map<Text, Text>()
   for axis in matrix.axes {
     if new_choice(job, axis.name, renames, staying) is some(value) { choices[axis.name] = value }
@@ -107,6 +216,15 @@ fn new_choices(
 
 // What counts as the job's choice on this axis of the matrix.
 fn new_choice(job: OldJob, axis: Str, renames: [Rename], staying: Set<Text>) -> Text? {
+  claim if job.choices.has(axis) and staying.has(axis) {
+    result == job.choices.get(axis) or any rename in renames {
+      rename.to == axis
+        and not staying.has(rename.from)
+        and job.choices.has(rename.from)
+        and result == job.choices.get(rename.from)
+    }
+  }
+
   if renames.first_where(rename => rename.to == axis) is some(rename)
       and job.choices.get(rename.from) is some(moved) {
     keeps_both = job.choices.has(axis) and staying.has(axis) and staying.has(rename.from)
