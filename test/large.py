@@ -6,6 +6,7 @@ import json
 import os
 import pathlib
 import random
+import re
 import subprocess
 from collections import defaultdict
 
@@ -71,8 +72,26 @@ def check_kept(widths, forbidden_count, machines):
     assert read_jobs() == after
 
 
+def check_renamed(machines):
+    """Gives every axis of the last matrix a new name."""
+    expected = read_jobs()
+    axes = list(next(iter(expected.values()))["choices"])
+    for job in expected.values():
+        job["choices"] = {f"new-{axis}": value for axis, value in job["choices"].items()}
+
+    matrix = pathlib.Path("matrix")
+    matrix.write_text(re.sub(r"\ba\d+", r"new-\g<0>", matrix.read_text()))
+    command = [os.environ["PROGRAM"], "matrix", "plan", "-m", str(machines), "--keep", "plan"]
+    command += [f"--rename={axis}=new-{axis}" for axis in axes]
+    for _ in range(2):
+        subprocess.run(command, check=True, stdout=subprocess.DEVNULL)
+        assert read_jobs() == expected
+
+
 check([10] * 50, forbidden_count=1000, machines=16)
 check_kept([11] + [10] * 50, forbidden_count=50, machines=12)
+check_renamed(machines=12)
 check([2] * 200, forbidden_count=0, machines=3)
+check_renamed(machines=3)
 check([60, 50, 4], forbidden_count=20, machines=10_000)
 check_kept([61, 50, 3], forbidden_count=20, machines=7)
