@@ -112,6 +112,34 @@ unreadable or isn't of the form that the command writes.
 
 Kept plans can grow longer than fresh ones. A run without `--keep` starts again from `job-001`.
 
+## Renaming an axis
+
+An axis that's renamed without `--rename` is filled in afresh: `--keep` takes it for one axis
+removed and another added, so a kept job may come to test something else. After changing `database`
+to `db` in the example, say so:
+
+    out/main examples/server.matrix plan --machines 3 --keep plan --rename database=db
+
+With `--rename OLD=NEW`, an old job's choice on the axis OLD counts as its choice on NEW, and
+keeping goes on as above. Give it once for each axis. Names are case-sensitive, and values can't be
+renamed. A job that has no choice on OLD is read as usual, so the option can stay in a script.
+
+It exits with 2 and writes nothing if:
+
+- There's no `--keep`.
+- A rename isn't two different axis names with `=` between them.
+- A rename has the same OLD, or the same NEW, as an earlier one.
+- NEW isn't an axis of the matrix.
+- No old job has a choice on OLD, and none has one on NEW.
+- It would change a job's value on an axis that stays.
+
+Here an axis stays if the matrix has it under the same name, with a value that some old job has on
+it. If OLD stays, jobs keep their choices there too, and a job that already has a choice on each of
+two axes that stay keeps both. Renames are made all at once, so axes with different values can swap
+names, or pass them along, in one run. If they share values, rename them to spare names in one run,
+and to their final names in the next. To give an axis the name of a removed one that shares its
+values, first keep the plan without the removed one.
+
 ## What's proved, and what's tested
 
 These are proved for every matrix, from its text until the plan is put into text.
@@ -154,11 +182,19 @@ All of that holds for a kept plan too. And given the old jobs and the last numbe
   back, which a chain of plans relies on, are only tested.
 - A dropped job's reason is `a choice is gone` just when that's so. If it's `ruled out`, it is.
 
+With `--rename`, the old jobs there are the renamed ones. If the renames are accepted:
+
+- Every old job is still there, with its number and group, and the last number is the same.
+- A job's choice on OLD is its choice on NEW, unless it had a choice on each and both axes stay.
+- Its choices on the matrix's other axes are as they were. A rename does nothing to a job that has
+  no choice on OLD.
+- On an axis that stays, a job has the value that it had, or else it has a choice that's gone.
+
 Of saving it:
 
 - The files that are handed over to be saved come from that plan, for the text that was read and
-  the options that were given, starting from the old plan that was read, or from none. The record
-  for a job's file has that job's name, mark, group, time and choices.
+  the options that were given, starting from the old plan that was read, with any renames made, or
+  from none. The record for a job's file has that job's name, mark, group, time and choices.
 - The folder is replaced only after a check that the matrix isn't in it, and that it was missing,
   was empty, or listed only a plan's names and had a plan's table that they agreed with. What
   counts as those, and where the matrix is, are only tested.
@@ -176,7 +212,8 @@ These are only tested:
   right. That new jobs are added only for what's unmet, and are numbered without gaps.
 - Which groups a kept plan's jobs end in. They're compared with a slow model.
 - That keeping a plan with no given-up pair, with the same matrix and options, changes no job and
-  no group.
+  no group, and that renaming axes with `--rename` changes only their names.
+- Reading `OLD=NEW`, which renames are refused, and that a new axis called OLD is filled in afresh.
 - That the search seldom gives up, and that any other pair is swapped into a job that can take it.
 - That fresh plans are short. They aren't always the shortest: 13 axes of 3 values take 20 jobs or
   fewer, where 15 would do.
