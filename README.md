@@ -142,62 +142,63 @@ values, first keep the plan without the removed one.
 
 ## What's proved, and what's tested
 
-These are proved for every matrix, from its text until the plan is put into text.
+The proofs hold for every matrix. They cover reading its text and working out the plan. Turning the
+plan into the files and the summary is only tested.
 
-Of a matrix file that's accepted:
+Proved of a matrix file that's accepted:
 
-- No line is skipped, unless it's blank or a comment.
+- Every `axis`, `forbid`, `require` and `time` line counts. That a line with a mistake is refused,
+  and not skipped, is only tested.
 - The axes and their values are just those of the `axis` lines.
 - Two choices are forbidden together if a `forbid` line names them, and not otherwise.
-- Each `require` line is kept, with just the choices that it names.
+- Each `require` line asks for just the choices that it names.
 - The times are those that the `time` lines give, and 0 where they give none.
 
-Of the plan:
+Proved of every plan, fresh or kept:
 
 - There's at least one job. Each has one choice from every axis, and no forbidden pair. No two jobs
   have the same name.
-- Every `require` line is met by a job that's marked as required. The marked jobs are just those
-  that are the first to meet some line.
-- Each unmarked job is the only one named in some row of the table, so removing it would lose that
-  pair. A marked job is the only one that has some pair, or that meets some `require` line.
+- Every `require` line is met. The first job to meet each is marked as required, and no other is.
+- Removing an unmarked job would lose a covered pair. Removing a marked one would lose a pair, or
+  leave a `require` line unmet.
 - The table has exactly one row for each permitted pair, and no others. A covered pair names just
   the jobs that have it, once each. An unplaced one is in no job of the plan, and an impossible one
   couldn't be in any job at all.
-- Two choices on different axes that no `forbid` line names are always covered.
-- A pair is `gave-up` only if more than `--max-backtracks` different dead ends have it. A dead end
-  is a part of a job that has no forbidden pair yet, but can't be finished without one. The same
-  goes for giving up on a required job or a first job. Some job might still be able to hold it.
-- If a matrix or a required job is refused as ruled out, it is.
+- A pair is always covered if neither of its choices is in any `forbid` line.
+- The search gives up on a pair, a required job or a first job only if there are more than
+  `--max-backtracks` dead ends for it. A dead end is a partly built job that has no forbidden pair
+  yet, but can't be finished without one. What was given up may still be possible.
+- A matrix or a required job is refused as ruled out only if no job could satisfy it.
 - A job's time is the time for every job, plus that of each of its choices.
-- There are as many groups as `--machines` says. Each job is in exactly one, and has its number.
-  A group's time is the sum of its jobs' times, and no group takes longer than another would with
-  any one of the first group's jobs added.
+- There are as many groups as `--machines` says, and each job is in exactly one. A group's time is
+  the sum of its jobs' times. No group takes longer than another by more than its own shortest job.
 - Planning always ends. The proof doesn't say how soon.
 
-All of that holds for a kept plan too. And given the old jobs and the last number that were read:
+Proved with `--keep`, given the old jobs and the last number as they were read:
 
-- A job's number is either higher than any used so far, or that of an old job whose value it has on
-  every axis that stays. The jobs are in order of number.
-- The new last number is no lower than the old one, or than any job's. Saving it and reading it
-  back, which a chain of plans relies on, are only tested.
-- A dropped job's reason is `a choice is gone` just when that's so. If it's `ruled out`, it is.
+- A job with an old number is that old job, with the same value on every axis that's still there.
+  Any other job's number is higher than all the old ones, and than the last number.
+- The jobs are in order of number. The last number never goes down, and no job's is higher. Saving
+  it and reading it back, which a chain of plans relies on, are only tested.
+- A job is dropped as `a choice is gone` just when that's so, and as `ruled out` only when it is.
 
-With `--rename`, the old jobs there are the renamed ones. If the renames are accepted:
+Proved of renames that are accepted. They're made first, and the rules for `--keep` then apply to
+the renamed jobs, which may still be dropped. An axis *stays* as in "Renaming an axis" above.
 
-- Every old job is still there, with its number and group, and the last number is the same.
-- A job's choice on OLD is its choice on NEW, unless it had a choice on each and both axes stay.
-- Its choices on the matrix's other axes are as they were. A rename does nothing to a job that has
-  no choice on OLD.
-- On an axis that stays, a job has the value that it had, or else it has a choice that's gone.
+- Renaming changes no job's number or group, and doesn't change the last number.
+- A job's choice on OLD becomes its choice on NEW. The exception is a job that has a choice on each,
+  if both axes stay. It keeps its own choice on NEW, and there's no warning.
+- Other axes are untouched, and a rename does nothing to a job that has no choice on OLD.
+- A job keeps its value on an axis that stays, or else is dropped. So if OLD stays and lacks a job's
+  value, that job is dropped, even though NEW has the value.
 
-Of saving it:
+Proved of saving:
 
-- The files that are handed over to be saved come from that plan, for the text that was read and
-  the options that were given, starting from the old plan that was read, with any renames made, or
-  from none. The record for a job's file has that job's name, mark, group, time and choices.
-- The folder is replaced only after a check that the matrix isn't in it, and that it was missing,
-  was empty, or listed only a plan's names and had a plan's table that they agreed with. What
-  counts as those, and where the matrix is, are only tested.
+- The plan that goes to be saved is the one for the matrix that was read, with the given
+  `--machines` and `--max-backtracks`. It starts from the old plan that was read, after any renames,
+  and from nothing without `--keep`.
+- The output folder is never replaced without first being checked for the matrix and for files that
+  aren't a plan's. That those checks give the right answer is only tested.
 
 These are only tested:
 
@@ -206,7 +207,7 @@ These are only tested:
 - Reading the command line, and the exit codes and messages.
 - The text of the summary and the files, and the files' names. For small generated matrices, the
   files are read back and compared with trying every combination, and the summary with the files.
-- That all the files handed over are written, and to the folder that was named.
+- That all the plan's files are written, and to the folder that was named.
 - Reading the plan that `--keep` names, and refusing one that isn't of the command's form.
 - That each old job is kept or listed as dropped, and that `the search gave up` and `not needed` are
   right. That new jobs are added only for what's unmet, and are numbered without gaps.
@@ -214,11 +215,11 @@ These are only tested:
 - That keeping a plan with no given-up pair, with the same matrix and options, changes no job and
   no group, and that renaming axes with `--rename` changes only their names.
 - Reading `OLD=NEW`, which renames are refused, and that a new axis called OLD is filled in afresh.
-- That the search seldom gives up, and that any other pair is swapped into a job that can take it.
+- That the search seldom gives up, and that a pair it gave up on is swapped into a job that can
+  take it.
 - That fresh plans are short. They aren't always the shortest: 13 axes of 3 values take 20 jobs or
   fewer, where 15 would do.
-- That the check of the folder tells your files from a plan's, and that a crash, a failing disk or
-  a second run leaves the old plan or the new one.
+- That a crash, a failing disk or a second run leaves the old plan or the new one.
 - Size. 50 axes of 10 values take about a second, and 30 axes of 30 values about 13 seconds.
   Thousands of tangled forbidden pairs can take minutes, since each pair may need a long search.
   Memory grows with the square of the number of values: 8,000 take about 600 MB.
