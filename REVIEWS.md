@@ -49,3 +49,56 @@ the same folder. A `/` separates a matrix's lines.
 6. **Two kept plans can give one name to different jobs.** Old: as in 4. Keep it into another folder
    with `maria` for `mysql`, and then into that folder again with `sqlite`. job-005 is first
    `linux maria` and then `linux sqlite`. The notes say that only the kept folder counts.
+
+## 2027-01-07, second review, at 4476308
+**One bug found,** in the output folder's permissions. I found none in the plans themselves. The
+review above was mostly of `--rename`, so this one looked at saving, the search and the groups.
+
+### The bug: a run can open the output folder to people who were shut out of it
+Input, on Linux with umask 022. `m` is `axis os: linux, macos / axis db: pg, mysql`.
+
+1. Run `lean-matrix m plan`.
+2. Let only the owner and one other user in, as `chmod 700 plan; setfacl -m u:1234:rx plan` would.
+   I had no `setfacl`, so I set that access list directly:
+
+       python3 -c 'import os; os.setxattr("plan", "system.posix_acl_access", bytes.fromhex(
+         "0200000001000700ffffffff02000500d204000004000000ffffffff10000500ffffffff20000000ffffffff"))'
+
+3. Run `lean-matrix m plan` again.
+
+**The right answer:** the folder's group is still shut out, or the run is refused. NOTES.md says
+"The new folder is no more open than the old".
+
+**What it did:** it exited with 0 and no warning. `ls -ld plan` went from `drwxr-x---+`, with
+`group::---` in the list, to `drwxr-x---` with no list. So the whole group can now read the plan,
+and user 1234 can't, unless they're in that group. Likewise, a folder of mode 755 whose list shut
+out one user (`u:1234:---`) was open to that user after `--keep plan`. I read this from the modes
+and lists, and didn't try it as another user.
+
+### What else I tried
+- About 11,400 runs of tangled matrices, fresh and kept, with `--max-backtracks` from 0 to 5. The
+  jobs, the table, the numbers, `ruled out` and `not needed` were compared with trying every
+  combination, and the groups with a model written from the ticket on `--keep`. All agreed.
+- 30 chains of version rules, of up to 20 axes. None took over 4 s, and no pair that a job could
+  have was given up. Axes that must all differ, up to 12 of 12 values, took under 3 s.
+- Odd names for OUT: `missing/../mine`, `link/../mine`, `link/`, `plan/.`, the working folder, and
+  names that are long or aren't UTF-8. No file was lost.
+- Modes, umasks, shared folders, a limit of 32 open files, odd options, and 22 ways to write a time.
+- Size. 20,000 `require` lines took 12 s, 3,000 axes of one value 5 s, and moving 10,000 kept jobs,
+  most with no time, about 2 s.
+
+### For the owner to decide, worst first
+Each starts from a fresh plan of `m`, unless it says otherwise.
+
+1. **Modes inside the folder are opened up too.** After `chmod 700 plan/jobs plan/groups` and
+   `chmod 600 plan/coverage.csv`, the next run leaves them at 755 and 644, with exit 0. Does "no
+   more open" cover them, or are these edits to the plan's own files, which can be lost?
+2. **A plan that Git checks out with CR LF can't be replaced.** Add it to Git with
+   `core.autocrlf=true`, and check it out again. With `--keep plan` or without, the run exits with
+   3: `it holds coverage.csv, which isn't part of a plan`. Nothing is lost, but the message gives no
+   hint of line ends, and deleting the folder loses the jobs' names. Should it be accepted?
+3. **A new axis can take the required mark from a kept job, and cost a job.** Old: `m` and
+   `require os=linux db=pg`, which is job-001. New: add `axis tls: on, off`, and `tls=off` to that
+   line, with `--keep plan`. job-001 is given `tls=on`, and job-005 is added as the required job.
+   With `tls=on` in the line, four jobs do. The notes allow it: old jobs are filled in "with no
+   regard to `require` lines". Should they try to meet one?
