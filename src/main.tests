@@ -752,3 +752,51 @@ test "axes that share values are swapped by way of spare names, and not at once"
     expect read_file("out/coverage.csv") == table.replace("\na=", "\nb=").replace(",b=", ",a=")
   })
 }
+
+fn stays_refusal(given: Str, axis: Str) -> CommandResult {
+  problem = "{axis} stays, since the matrix has it with an old job's value"
+  refusal(2, "--rename {given}: {problem}. If this rename is already made, remove the option")
+}
+
+test "a rename isn't ignored because its axes share values" with scenarios {
+  with_matrix("axis tls: on, off\naxis ssl: on, off\n", () => {
+    expect run_command("m plan").exit_code == 0
+    table = read_file("plan/coverage.csv")
+    write_file("m", "axis tls: on, off\naxis ssl: on, off\naxis legacy: on, off\n")
+    expect run_command("m plan --keep plan --rename ssl=legacy --rename tls=ssl")
+      == stays_refusal("ssl=legacy", "ssl")
+    expect read_file("plan/coverage.csv") == table
+  })
+}
+
+const four_jobs = "axis os: linux, macos\naxis db: pg, mysql\n"
+
+test "a leftover rename is refused once jobs have a new axis called OLD" with scenarios {
+  renamed = four_jobs.replace("db", "database")
+  command = "m plan --keep plan --rename db=database"
+  with_matrix(four_jobs, () => {
+    expect run_command("m plan").exit_code == 0
+    write_file("m", renamed)
+    expect summary_of(command).ends_with("Kept 4, added 0, dropped 0, moved 0.\n")
+    write_file("m", "{renamed}axis db: empty, seeded\n")
+    expect summary_of(command).contains("Kept 4, ")
+    table = read_file("plan/coverage.csv")
+
+    is_removed = each(true, false)
+    if is_removed { write_file("m", renamed) }
+    expect run_command(command)
+      == stays_refusal("db=database", if is_removed { "database" } else { "db" })
+    expect read_file("plan/coverage.csv") == table
+  })
+}
+
+test "a rename drops no job because a new axis has its OLD and one of its values" with scenarios {
+  text = "axis os: linux, macos\naxis db: none, pg, mysql\n"
+  with_matrix(text, () => {
+    expect run_command("m old").exit_code == 0
+    write_file("m", "{text.replace("db", "database")}axis db: none, seeded\n")
+    expect run_command("m plan --keep old --rename db=database")
+      == stays_refusal("db=database", "db")
+    expect read_file("plan/coverage.csv") is none
+  })
+}
