@@ -21,6 +21,19 @@ spec fn stays(matrix: Matrix, jobs: [OldJob], axis: Text) -> Bool {
   }
 }
 
+spec fn Rename.has_known_names(self, matrix: Matrix, jobs: [OldJob]) -> Bool {
+  (any axis in matrix.axes { axis.name == @to })
+    and any job in jobs { job.choices.has(@from) or job.choices.has(@to) }
+}
+
+// Obeying it would take away or replace some job's choice on an axis that stays.
+spec fn Rename.disturbs(self, matrix: Matrix, jobs: [OldJob]) -> Bool {
+  any job in jobs {
+    job.choices.has(@from)
+      and (stays(matrix, jobs, @from) or (stays(matrix, jobs, @to) and job.choices.has(@to)))
+  }
+}
+
 // If a job has a choice on each, and they differ, then the one on OLD isn't a value of NEW.
 spec fn Rename.is_harmless(self, matrix: Matrix, jobs: [OldJob]) -> Bool {
   every job in jobs {
@@ -73,15 +86,27 @@ pub fn follow(renames: [Rename], matrix: Matrix, plan: OldPlan) -> OldPlan {
       }
   }
 
-  // A choice on OLD counts on NEW, unless the job has one on each and both axes stay.
+  // It's refused just if a name is wrong, or if obeying would disturb an axis that stays.
+  claim succeeds == every rename in renames {
+    rename.has_known_names(matrix, plan.jobs) and not rename.disturbs(matrix, plan.jobs)
+  }
+
+  // Every rename is obeyed in full: a choice on OLD counts on NEW, and no longer on OLD.
   claim if succeeds {
     every at, job in plan.jobs {
       every rename in renames {
-        not job.choices.has(rename.from)
-          or result.jobs[at].choices.get(rename.to) == job.choices.get(rename.from)
-          or (job.choices.has(rename.to)
-            and stays(matrix, plan.jobs, rename.from)
-            and stays(matrix, plan.jobs, rename.to))
+        if job.choices.has(rename.from) {
+          result.jobs[at].choices.get(rename.to) == job.choices.get(rename.from)
+        }
+      }
+    }
+  }
+
+  claim if succeeds {
+    every at, job in plan.jobs {
+      every rename in renames {
+        not result.jobs[at].choices.has(rename.from)
+          or any other in renames { other.to == rename.from and job.choices.has(other.from) }
       }
     }
   }
@@ -98,13 +123,12 @@ pub fn follow(renames: [Rename], matrix: Matrix, plan: OldPlan) -> OldPlan {
     }
   }
 
-  // Whatever the renames, a job that can be kept has its old value on every axis that stays.
+  // Whatever the renames, a job has its old value on every axis that stays.
   claim if succeeds {
     every at, job in plan.jobs {
       every axis in matrix.axes {
         if job.choices.has(axis.name) and stays(matrix, plan.jobs, axis.name) {
           result.jobs[at].choices.get(axis.name) == job.choices.get(axis.name)
-            or result.jobs[at].has_lost_a_choice(matrix)
         }
       }
     }

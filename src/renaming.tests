@@ -101,7 +101,7 @@ fn Tangle.plan(self) -> OldPlan {
   }))
 }
 
-// It leaves out those that the ticket refuses.
+// It leaves out those whose names are wrong.
 fn Tangle.renames(self) -> List<Rename> {
   var renames = List<Rename>()
   for from, target in @targets {
@@ -114,7 +114,7 @@ fn Tangle.renames(self) -> List<Rename> {
   renames
 }
 
-// The ticket, word for word.
+// The job's choices with every rename made.
 fn obeyed(job: OldJob, renames: [Rename]) -> Map<Text, Text> {
   var choices = job.choices.filter((axis, _) => not renames.any(rename => rename.from == axis))
   for rename in renames {
@@ -129,24 +129,29 @@ fn stays_in(matrix: Matrix, plan: OldPlan, axis: Str) -> Bool {
   plan.jobs.any(job => job.choices.get(axis) is some(value) and labels.has("{axis}={value}"))
 }
 
-test "renames are obeyed, but never change a value on an axis that stays" (tangle: Tangle) {
+test "renames are obeyed in full, or the first that touches an axis that stays is refused" (
+  tangle: Tangle,
+) {
   (matrix, plan, renames) = (tangle.matrix(), tangle.plan(), tangle.renames())
-  renamed = follow(renames, matrix, plan) catch refusal {
-    (_, some(axis)) = refusal.given.cut('=') else panic("a rename is OLD=NEW")
-    expect stays_in(matrix, plan, axis)
-    expect plan.jobs.any(
-      job => job.choices.has(axis) and obeyed(job, renames).get(axis) != job.choices.get(axis)
-    )
-    return
+  for rename in renames {
+    for axis in [rename.from, rename.to] {
+      is_touched = plan.jobs.any(job => job.choices.has(rename.from) and job.choices.has(axis))
+      if is_touched and stays_in(matrix, plan, axis) {
+        expect follow(renames, matrix, plan) fails BadRename { given, problem }
+          and given == "{rename.from}={rename.to}"
+          and problem.starts_with("{axis} stays")
+        return
+      }
+    }
   }
 
+  renamed = follow(renames, matrix, plan)
   for at, job in plan.jobs {
     for axis in matrix.axes {
       after = renamed.jobs[at].choices.get(axis.name)
+      expect after == obeyed(job, renames).get(axis.name)
       if stays_in(matrix, plan, axis.name) and job.choices.has(axis.name) {
-        expect after == job.choices.get(axis.name) or renamed.jobs[at].choices_in(matrix) is none
-      } else {
-        expect after == obeyed(job, renames).get(axis.name)
+        expect after == job.choices.get(axis.name)
       }
     }
   }
