@@ -1,11 +1,7 @@
 # Notes
 
 ## Open questions
-- **What should `--rename` do to an axis that's in both the old plan and the matrix?** Taken word
-  for word, it could change a kept job's value there, and a swap that's left in a script would swap
-  again on every run. Rules 8 and 9 forbid those, so they win, as the last three rules below say.
-  The cost is that a swap or a chain of axes that share values takes more than one run. The
-  alternative is to always obey the rename, and make it an exception to both rules.
+None.
 
 ## Rules that must always hold
 1. No job has two choices that I said can't go together, and each has one choice from every axis.
@@ -30,6 +26,7 @@
 11. If my only edit is one axis's name, I give it with `--rename`, and the plan had no given-up
     pair, then with the same other options no job is added, dropped or moved, and each tests just
     what it did.
+12. Every rename is obeyed in full, or the run is refused and nothing is written.
 
 ## Other rules
 - The same matrix, options and old jobs always give the same plan. Without `--keep`, any edit to the
@@ -68,10 +65,5 @@
   `job-0001` or `job-000`), a group from 1 and a time from 0. Spacing, the order of fields and the
   number of choices don't matter.
 - Renames are made all at once, so their order doesn't matter, and no choice is renamed twice.
-- An axis that a rename names *stays* if the matrix has it under the same name, with a value that
-  some old job has on it. If OLD stays, a job keeps its choice there too. Otherwise an axis called
-  OLD in the matrix is a new one.
-- If OLD and NEW both stay, a job that has a choice on each keeps both as they are.
-- A rename exits with 2 if NEW stays, and a job's choice on OLD is a value of NEW other than the one
-  that it has there. It doesn't if OLD stays too and isn't another rename's NEW, since that's just a
-  rename that has been made already.
+- Every rename's names are checked before any is refused for an axis that stays. If OLD and NEW both
+  stay, the message names OLD.

@@ -122,23 +122,34 @@ to `db` in the example, say so:
 
 With `--rename OLD=NEW`, an old job's choice on the axis OLD counts as its choice on NEW, and
 keeping goes on as above. Give it once for each axis. Names are case-sensitive, and values can't be
-renamed. A job that has no choice on OLD is read as usual, so the option can stay in a script.
+renamed. A job that has no choice on OLD is read as usual.
 
-It exits with 2 and writes nothing if:
+Every rename is obeyed in full, or else the command exits with 2 and writes nothing. It does so if:
 
 - There's no `--keep`.
 - A rename isn't two different axis names with `=` between them.
 - A rename has the same OLD, or the same NEW, as an earlier one.
 - NEW isn't an axis of the matrix.
 - No old job has a choice on OLD, and none has one on NEW.
-- It would change a job's value on an axis that stays.
+- Some old job has a choice on OLD, and either OLD stays, or NEW stays and that job has a choice on
+  it too.
 
 Here an axis stays if the matrix has it under the same name, with a value that some old job has on
-it. If OLD stays, jobs keep their choices there too, and a job that already has a choice on each of
-two axes that stay keeps both. Renames are made all at once, so axes with different values can swap
-names, or pass them along, in one run. If they share values, rename them to spare names in one run,
-and to their final names in the next. To give an axis the name of a removed one that shares its
-values, first keep the plan without the removed one.
+it. Renames are made all at once, so axes with different values can swap names, or pass them along
+in a chain, in one run.
+
+A simple rename can stay in a script, but only until the jobs have a new axis called OLD. Then it's
+refused, and so is a swap or a chain that's run again. Remove the options once they've done their
+work.
+
+Some changes take several runs, each with `--keep` and the matrix as it is at that step:
+
+- To swap or pass along the names of axes that share values, rename them to spare names in one run,
+  and to their final names in the next.
+- To give a new axis the old name of one that shares its values, rename in one run, and add the new
+  axis in the next, without the `--rename`.
+- To give an axis the name of a removed one that shares its values, first keep the plan without the
+  removed one.
 
 ## What's proved, and what's tested
 
@@ -182,15 +193,16 @@ Proved with `--keep`, given the old jobs and the last number as they were read:
   it and reading it back, which a chain of plans relies on, are only tested.
 - A job is dropped as `a choice is gone` just when that's so, and as `ruled out` only when it is.
 
-Proved of renames that are accepted. They're made first, and the rules for `--keep` then apply to
-the renamed jobs, which may still be dropped. An axis *stays* as in "Renaming an axis" above.
+Proved of renames, once they've been read. They're made first, and the rules for `--keep` then apply
+to the renamed jobs, which may still be dropped. An axis *stays* as in "Renaming an axis" above.
 
+- They're refused just when one of the last three reasons in that section applies.
 - Renaming changes no job's number or group, and doesn't change the last number.
-- A job's choice on OLD becomes its choice on NEW. The exception is a job that has a choice on each,
-  if both axes stay. It keeps its own choice on NEW, and there's no warning.
-- Other axes are untouched, and a rename does nothing to a job that has no choice on OLD.
-- A job keeps its value on an axis that stays, or else is dropped. So if OLD stays and lacks a job's
-  value, that job is dropped, even though NEW has the value.
+- A job's choice on OLD becomes its choice on NEW. It has none left on OLD, unless another rename
+  puts one there.
+- The matrix's other axes are untouched, and a rename does nothing to a job that has no choice on
+  OLD.
+- A job keeps its value on an axis that stays.
 
 Proved of saving:
 
@@ -214,7 +226,8 @@ These are only tested:
 - Which groups a kept plan's jobs end in. They're compared with a slow model.
 - That keeping a plan with no given-up pair, with the same matrix and options, changes no job and
   no group, and that renaming axes with `--rename` changes only their names.
-- Reading `OLD=NEW`, which renames are refused, and that a new axis called OLD is filled in afresh.
+- Reading `OLD=NEW`, the first three reasons to refuse a rename, and which rename and axis the
+  message names.
 - That the search seldom gives up, and that a pair it gave up on is swapped into a job that can
   take it.
 - That fresh plans are short. They aren't always the shortest: 13 axes of 3 values take 20 jobs or

@@ -720,20 +720,50 @@ test "two runs that rename an axis in one folder act as if one ran after the oth
   })
 }
 
-test "a rename whose OLD is still an axis isn't made a second time" with scenarios {
-  (text, renames) = each(
-    ("axis db: linux, macos\naxis os: pg, mysql, sqlite", "os=db --rename db=os"),
-    ("axis db: linux, macos\naxis store: pg, mysql, sqlite", "os=db --rename db=store"),
-    ("axis os: linux, macos\naxis db: big, small\naxis store: pg, mysql, sqlite", "db=store"),
-    ("axis os: linux, macos\naxis db: pg, mysql, sqlite\naxis host: linux, macos", "os=host"),
+test "a rename whose OLD is still an axis is made once, and then refused" with scenarios {
+  (text, first, others) = each(
+    ("axis db: linux, macos\naxis os: pg, mysql, sqlite", "os=db", "--rename db=os"),
+    ("axis db: linux, macos\naxis store: pg, mysql, sqlite", "db=store", "--rename os=db"),
+    ("axis os: linux, macos\naxis db: big, small\naxis store: pg, mysql, sqlite", "db=store", ""),
   )
   with_matrix(text, () => {
     write_db_jobs()
-    expect not summary_of("m plan -m 2 --keep old --rename {renames}").contains("a choice is gone")
+    renames = "--rename {first} {others}"
+    expect not summary_of("m plan -m 2 --keep old {renames}").contains("a choice is gone")
     table = read_file("plan/coverage.csv")
-    expect summary_of("m plan -m 2 --keep plan --rename {renames}")
-      .ends_with("added 0, dropped 0, moved 0.\n")
+    expect run_command("m plan -m 2 --keep plan {renames}")
+      == stays_refusal(first, first.cut('=').0)
     expect read_file("plan/coverage.csv") == table
+    expect summary_of("m plan -m 2 --keep plan").ends_with("added 0, dropped 0, moved 0.\n")
+    expect read_file("plan/coverage.csv") == table
+  })
+}
+
+test "a rename doesn't copy an axis that stays" with scenarios {
+  with_matrix("axis os: linux, macos\naxis db: pg, mysql, sqlite\naxis host: linux, macos", () => {
+    write_db_jobs()
+    expect run_command("m plan --keep old --rename os=host") == stays_refusal("os=host", "os")
+  })
+}
+
+test "two axes with different values swap names in one run" with scenarios {
+  with_matrix(four_jobs, () => {
+    expect run_command("m old").exit_code == 0
+    write_file("m", "axis db: linux, macos\naxis os: pg, mysql\n")
+    expect summary_of("m plan --keep old --rename os=db --rename db=os") == """
+      job      group  time  db     os
+      job-001      1    0s  linux  pg
+      job-002      1    0s  linux  mysql
+      job-003      1    0s  macos  pg
+      job-004      1    0s  macos  mysql
+
+      group  jobs  time
+      1         4    0s
+
+      4 jobs cover 4 of 4 permitted pairs.
+      Kept 4, added 0, dropped 0, moved 0.
+
+      """
   })
 }
 
@@ -742,8 +772,7 @@ test "axes that share values are swapped by way of spare names, and not at once"
     expect run_command("m out").exit_code == 0
     table = read_file("out/coverage.csv") else panic("the plan was written")
     write_file("m", "axis b: on, off\naxis a: on, off")
-    expect run_command("m out --keep out --rename a=b --rename b=a")
-      == refusal(2, "--rename a=b: an old job already has b=off, and this would change it to on")
+    expect run_command("m out --keep out --rename a=b --rename b=a") == stays_refusal("a=b", "a")
     expect read_file("out/coverage.csv") == table
 
     write_file("spare", "axis x: on, off\naxis y: on, off")

@@ -34,15 +34,6 @@ spec fn Rename.disturbs(self, matrix: Matrix, jobs: [OldJob]) -> Bool {
   }
 }
 
-// If a job has a choice on each, and they differ, then the one on OLD isn't a value of NEW.
-spec fn Rename.is_harmless(self, matrix: Matrix, jobs: [OldJob]) -> Bool {
-  every job in jobs {
-    if job.choices.get(@to) is some(own) and job.choices.get(@from) is some(moved) {
-      moved == own or not matrix.has_label(@to, moved)
-    }
-  }
-}
-
 pub fn parse(arguments: [Text]) -> List<Rename> {
   claim if succeeds {
     has_distinct_targets(result) and result.size == arguments.size
@@ -136,125 +127,85 @@ pub fn follow(renames: [Rename], matrix: Matrix, plan: OldPlan) -> OldPlan {
 
   if renames.is_empty() { return plan }
   for at, rename in renames {
-    invariant every done in renames[..at] {
-      any axis in matrix.axes { axis.name == done.to }
-    }
+    invariant every done in renames[..at] { done.has_known_names(matrix, plan.jobs) }
 
     rename.check_names(matrix, plan.jobs)
   }
 
-  staying = staying_axes(matrix, plan.jobs)
   for at, rename in renames {
-    invariant every done in renames[..at] {
-      if staying.has(done.to) {
-        staying.has(done.from) or done.is_harmless(matrix, plan.jobs)
-      }
-    }
+    invariant every done in renames[..at] { not done.disturbs(matrix, plan.jobs) }
 
-    if staying.has(rename.to) and not rename.is_already_made(renames, staying) {
-      rename.check_values(matrix, plan.jobs)
-    }
+    rename.check_staying_axes(matrix, plan.jobs)
   }
 
   var renamed = plan
   for at, job in plan.jobs {
     invariant renamed.jobs.size == plan.jobs.size and every done in 0..at {
-      every axis in matrix.axes {
-        renamed.jobs[done].choices.get(axis.name)
-          == new_choice(plan.jobs[done], axis.name, renames, staying)
-      }
+      (every axis in matrix.axes {
+        renamed.jobs[done].choices.get(axis.name) == new_choice(plan.jobs[done], axis.name, renames)
+      })
+        and every name, _ in renamed.jobs[done].choices {
+          any axis in matrix.axes { axis.name == name }
+        }
     }
 
-    renamed.set_choices(at, new_choices(job, renames, matrix, staying))
-  }
-
-  prove every job in renamed.jobs {
-    every axis in matrix.axes {
-      if job.choices.get(axis.name) is some(value) and not matrix.has_label(axis.name, value) {
-        job.has_lost_a_choice(matrix)
-      }
-    }
+    renamed.set_choices(at, new_choices(job, renames, matrix))
   }
 
   renamed
 }
 
 fn Rename.check_names(self, matrix: Matrix, jobs: [OldJob]) {
+  claim succeeds == @has_known_names(matrix, jobs)
+
   if matrix.find_axis(@to) is none { fail @refusal("the matrix has no axis {@to}") }
   if not jobs.any(job => job.choices.has(@from) or job.choices.has(@to)) {
     fail @refusal("no old job has a choice on {@from} or on {@to}")
   }
 }
 
+fn Rename.check_staying_axes(self, matrix: Matrix, jobs: [OldJob]) {
+  claim succeeds == not @disturbs(matrix, jobs)
+
+  if is_staying(matrix, jobs, @from) { fail @staying_refusal(@from) }
+  if is_staying(matrix, jobs, @to)
+      and jobs.any(job => job.choices.has(@from) and job.choices.has(@to)) {
+    fail @staying_refusal(@to)
+  }
+}
+
 // An axis that has none of the old jobs' values is another axis, which has only taken the name.
-fn staying_axes(matrix: Matrix, jobs: [OldJob]) -> Set<Text> {
-  claim every axis: Text { result.has(axis) == stays(matrix, jobs, axis) }
+fn is_staying(matrix: Matrix, jobs: [OldJob], axis: Text) -> Bool {
+  claim result == stays(matrix, jobs, axis)
 
-  var staying = Set<Text>()
-  for axis in matrix.axes {
-    has_old_value = jobs.any(job => {
-      job.choices.get(axis.name) is some(value) and matrix.offers(axis.name, value)
-    })
-
-    if has_old_value { staying.add(axis.name) }
-  }
-
-  staying
+  jobs.any(job => job.choices.get(axis) is some(value) and matrix.offers(axis, value))
 }
 
-// Given that NEW stays: OLD's choices are where they belong, unless others are to replace them.
-fn Rename.is_already_made(self, renames: [Rename], staying: Set<Text>) -> Bool {
-  staying.has(@from) and not renames.any(other => other.to == @from)
+fn Rename.staying_refusal(self, axis: Str) -> BadRename {
+  advice = "If this rename is already made, remove the option"
+  @refusal("{axis} stays, since the matrix has it with an old job's value. {advice}")
 }
 
-// Obeying would change a job's value on NEW, and ignoring the rename would lose its value on OLD.
-fn Rename.check_values(self, matrix: Matrix, jobs: [OldJob]) {
-  claim succeeds == @is_harmless(matrix, jobs)
-
-  for job in jobs {
-    own = job.choices.get(@to) else continue
-    moved = job.choices.get(@from) else continue
-    if moved != own and matrix.offers(@to, moved) {
-      fail @refusal("an old job already has {@to}={own}, and this would change it to {moved}")
-    }
-  }
-}
-
-fn new_choices(
-  job: OldJob,
-  renames: [Rename],
-  matrix: Matrix,
-  staying: Set<Text>,
-) -> Map<Text, Text> {
-  claim every axis in matrix.axes {
-    result.get(axis.name) == new_choice(job, axis.name, renames, staying)
+fn new_choices(job: OldJob, renames: [Rename], matrix: Matrix) -> Map<Text, Text> {
+  claim every axis in matrix.axes { result.get(axis.name) == new_choice(job, axis.name, renames) }
+  claim every name, _ in result {
+    any axis in matrix.axes { axis.name == name }
   }
 
   var choices = Map<Text, Text>()
   for axis in matrix.axes {
-    if new_choice(job, axis.name, renames, staying) is some(value) { choices[axis.name] = value }
+    if new_choice(job, axis.name, renames) is some(value) { choices[axis.name] = value }
   }
 
   choices
 }
 
 // What counts as the job's choice on this axis of the matrix.
-fn new_choice(job: OldJob, axis: Str, renames: [Rename], staying: Set<Text>) -> Text? {
-  claim if job.choices.has(axis) and staying.has(axis) {
-    result == job.choices.get(axis) or any rename in renames {
-      rename.to == axis
-        and not staying.has(rename.from)
-        and job.choices.has(rename.from)
-        and result == job.choices.get(rename.from)
-    }
-  }
-
+fn new_choice(job: OldJob, axis: Str, renames: [Rename]) -> Text? {
   if renames.first_where(rename => rename.to == axis) is some(rename)
       and job.choices.get(rename.from) is some(moved) {
-    keeps_both = job.choices.has(axis) and staying.has(axis) and staying.has(rename.from)
-    if not keeps_both { return moved }
+    return moved
   }
 
-  if not staying.has(axis) and renames.any(rename => rename.from == axis) { return none }
-  job.choices.get(axis)
+  if renames.any(rename => rename.from == axis) { none } else { job.choices.get(axis) }
 }

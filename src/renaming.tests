@@ -47,28 +47,33 @@ test "an axis can take the name of one that was removed" {
 
 const compilers = "axis cc: gcc, clang\naxis host: gcc, clang\n"
 
-test "if OLD stays, a job has its choice on both, even one that's gone" {
-  expect followed("cc=host", compilers, ["cc=clang", "cc=icc"])
-    == old_plan(["cc=clang host=clang", "cc=icc host=icc"])
+test "a rename is refused if OLD stays, whatever the jobs have on NEW" {
+  job: Text = each("cc=clang", "cc=clang host=gcc", "cc=clang host=clang")
+  expect followed("cc=host", compilers, [job, "cc=icc"]) fails BadRename {
+    given: "cc=host",
+    problem,
+  } and problem.starts_with("cc stays")
 }
 
-test "if both axes stay, a job that has both keeps them" {
-  expect followed("cc=host", compilers, ["cc=clang host=gcc", "cc=clang"])
-    == old_plan(["cc=clang host=gcc", "cc=clang host=clang"])
+test "a rename is refused if NEW stays and a job has both, even if they agree or one is gone" {
+  job: Text = each("build=gcc host=clang", "build=gcc host=gcc", "build=icc host=gcc")
+  expect followed("build=host", compilers, [job]) fails BadRename { given: "build=host", problem }
+    and problem.starts_with("host stays")
 }
 
-test "a rename that would change a value on an axis that stays is refused" {
+test "the first rename that touches an axis that stays is the one that's refused" {
   (renames, job, blamed) = each(
-    ("build=host", "build=gcc host=clang", "build=host"),
     ("cc=host host=cc", "cc=gcc host=clang", "cc=host"),
-    ("cc=host build=cc", "build=gcc cc=clang", "build=cc"),
+    ("cc=host build=cc", "build=gcc cc=clang", "cc=host"),
+    ("build=cc cc=host", "build=gcc cc=clang", "build=cc"),
+    ("build=cc run=host", "build=gcc run=gcc host=clang", "run=host"),
   )
   expect followed(renames, compilers, [job]) fails BadRename { given, .. } and given == blamed
 }
 
-test "a rename onto an axis that stays is made if each job agrees or is dropped" {
-  expect followed("build=host", compilers, ["build=gcc host=gcc", "build=icc host=gcc"])
-    == old_plan(["host=gcc", "host=icc"])
+test "a rename onto an axis that stays is made if no job has both" {
+  expect followed("build=host", compilers, ["build=gcc", "host=clang"])
+    == old_plan(["host=gcc", "host=clang"])
 }
 
 type Few = Int where 0 <= it <= 3
