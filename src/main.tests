@@ -829,3 +829,33 @@ test "a rename drops no job because a new axis has its OLD and one of its values
     expect read_file("plan/coverage.csv") is none
   })
 }
+
+// As Git leaves it after a checkout with core.autocrlf=true.
+fn write_with_crlf(file: Str) {
+  text = read_file(file) else panic("the plan has this file")
+  write_file(file, text.replace("\n", "\r\n"))
+}
+
+fn write_crlf_plan() {
+  expect run_command("m out -m 4").exit_code == 0
+  write_file("out/last-job.txt", "job-009\n")
+  for file in small_plan + ["coverage.csv", "last-job.txt"] { write_with_crlf("out/{file}") }
+}
+
+test "a plan with CR LF is replaced" with scenarios {
+  with_matrix(small, () => {
+    write_crlf_plan()
+    expect summary_of("m out") == summary_of("m fresh")
+    expect read_file("out/coverage.csv") == read_file("fresh/coverage.csv")
+  })
+}
+
+test "a plan with CR LF is kept, and written with LF" with scenarios {
+  out = each("out", "next")
+  with_matrix(small, () => {
+    write_crlf_plan()
+    write_file("m", small.replace("gcc", "clang"))
+    expect summary_of("m {out} -m 4 --keep out").ends_with("Kept 1, added 2, dropped 2, moved 0.\n")
+    expect read_file("{out}/last-job.txt") == "job-011\n"
+  })
+}
