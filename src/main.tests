@@ -1,9 +1,9 @@
 // These tests run the real main on a simulated machine.
 import server/scenarios {
-  CommandResult, check_all_or_nothing, check_concurrent, read_file, remove_file, run_command,
-  write_file,
+  CommandResult, check_all_or_nothing, check_concurrent, main_host, read_file, remove_file,
+  run_command, write_file,
 }
-import ./samples
+import ./samples { Sample }
 
 const small = "axis os: linux, windows\naxis cc: gcc, msvc\nforbid os=linux cc=msvc\n"
 
@@ -857,5 +857,48 @@ test "a plan with CR LF is kept, and written with LF" with scenarios {
     write_file("m", small.replace("gcc", "clang"))
     expect summary_of("m {out} -m 4 --keep out").ends_with("Kept 1, added 2, dropped 2, moved 0.\n")
     expect read_file("{out}/last-job.txt") == "job-011\n"
+  })
+}
+
+// Every file below the folder, by its path.
+fn files_in(folder: Str) -> Map<Text, Text> {
+  main_host().edit_disk(disk => {
+    var files = Map<Text, Text>()
+    for path, contents in disk.files {
+      if path.starts_with("{folder}/") { files[path] = contents.utf8_lossy() }
+    }
+
+    files
+  })
+}
+
+test "whichever of a plan's files have CR LF, a run does just what it does with LF" (
+  before: Sample,
+  after: Sample,
+  has_crlf: [Bool; 7],
+  is_kept: Bool,
+  has_own_file: Bool,
+) with scenarios {
+  if not before.has_plan() { return }
+  command = if is_kept { "n out -m 2 --keep out" } else { "n out -m 2" }
+  with_matrix(before.file(), () => {
+    expect run_command("m out -m 3").exit_code == 0
+    expect run_command("m out -m 3 --keep out").exit_code == 0
+    if has_own_file { write_file("out/groups/group-9.txt", "job-001\nmine\n") }
+    write_file("n", after.file())
+    plan = files_in("out")
+    expect plan.has("out/coverage.csv")
+    with_lf = run_command(command)
+    written = files_in("out")
+
+    for path, _ in written { remove_file(path) }
+    for at, path in plan.keys().sorted() {
+      write_file(path, plan[path])
+      if has_crlf[at % 7] { write_with_crlf(path) }
+    }
+
+    checked_out = files_in("out")
+    expect run_command(command) == with_lf
+    expect files_in("out") == if with_lf.exit_code == 0 { written } else { checked_out }
   })
 }
