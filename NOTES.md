@@ -27,6 +27,7 @@ None.
     pair, then with the same other options no job is added, dropped or moved, and each tests just
     what it did.
 12. Every rename is obeyed in full, or the run is refused and nothing is written.
+13. A plan with CR LF line ends gives the same result as with LF.
 
 ## Other rules
 - The same matrix, options and old jobs always give the same plan. Without `--keep`, any edit to the
@@ -58,7 +59,6 @@ None.
 - Old jobs are filled in from the lowest number up, with no regard to `require` lines. New jobs are
   pruned from the last one built to the first.
 - Only the kept folder says which numbers are used, even if OUT has a plan with higher ones.
-- The line end in `last-job.txt` is LF.
 - A job's number has to fit in 63 bits. A run that would need a higher one exits with 2.
 - The numbers in the summary's `Kept` line have no commas in them.
 - An old job's file is JSON with just the five fields, a name as the command spells it (not `job-1`,

@@ -58,6 +58,9 @@ Jobs with no time cost nothing, so groups can be lopsided without a time for eve
 | `coverage.csv` | A row for each permitted pair, with its status and the jobs that have it |
 | `last-job.txt` | Only with `--keep`: the highest name used so far, even by a job that was dropped |
 
+Lines are written with LF. A plan that has CR LF, as after a checkout by Git, is kept or replaced
+just the same.
+
 A pair's status is `covered`, `impossible` or `gave-up`. It's impossible if every job with both
 choices would have some other forbidden pair. On very tangled rules the search for a job gives up
 after 10,000 dead ends. Raise `--max-backtracks` to search longer, or lower it to finish sooner.
@@ -221,6 +224,7 @@ These are only tested:
   files are read back and compared with trying every combination, and the summary with the files.
 - That all the plan's files are written, and to the folder that was named.
 - Reading the plan that `--keep` names, and refusing one that isn't of the command's form.
+- That a plan with CR LF gives the same result as with LF.
 - That each old job is kept or listed as dropped, and that `the search gave up` and `not needed` are
   right. That new jobs are added only for what's unmet, and are numbered without gaps.
 - Which groups a kept plan's jobs end in. They're compared with a slow model.

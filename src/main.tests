@@ -198,8 +198,9 @@ test "a fresh plan replaces one that has a last-job.txt" with scenarios {
 }
 
 const not_last_jobs: List<Text> = [
-  "", "mine\n", "job-033", "job-033\r\n", "job-033\n\n", "job-033\nmine\n", " job-033\n",
-  "job-33\n", "job-0033\n", "job-000\n", "job-+33\n", "job--33\n", "job-99999999999999999999\n",
+  "", "mine\n", "job-033", "job-033\r", "job-033\r\r\n", "job-033\n\n", "job-033\nmine\n",
+  " job-033\n", "job-33\n", "job-0033\n", "job-000\n", "job-+33\n", "job--33\n",
+  "job-99999999999999999999\n",
 ]
 
 test "a last-job.txt with any other text isn't lost" with scenarios {

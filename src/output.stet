@@ -120,7 +120,8 @@ fn has_coverage_table(folder: Path) -> Bool {
     return false
   }
 
-  table.read_exact(0, coverage_header.size) is some(start) and start == coverage_header.bytes
+  headers: List<Text> = [coverage_header, coverage_header.replace("\n", "\r\n")]
+  headers.any(header => table.read_exact(0, header.size) is some(start) and start == header.bytes)
 }
 
 fn is_plan_folder(name: Str) -> Bool { name is "jobs" | "groups" }

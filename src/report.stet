@@ -140,7 +140,8 @@ pub fn job_number(name: Str) -> JobNumber? {
 
 // The number in a last-job.txt, or none if these aren't the contents of one.
 pub fn last_job_number(contents: [u8]) -> JobNumber? {
-  job_number(try contents.utf8()?.strip_suffix("\n"))
+  line = try contents.utf8()?.strip_suffix("\n")
+  job_number(line.trim_suffix("\r"))
 }
 
 // By job. Many jobs may meet a loose requirement, and only the first is marked.
