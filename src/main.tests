@@ -559,7 +559,7 @@ test "a last-job.txt with any other text can't be kept" with scenarios {
 }
 
 test "an old file that can't be read is named" with scenarios {
-  file = each("old/last-job.txt", "old/jobs/job-002.json")
+  file = each("old/last-job.txt", "old/jobs/job-002.json", "old/coverage.csv")
   with_matrix(small, () => {
     write_old_job("job-001", 1, "os=linux cc=gcc")
     write_file("{file}/notes", "mine")
@@ -901,5 +901,59 @@ test "whichever of a plan's files have CR LF, a run does just what it does with 
     checked_out = files_in("out")
     expect run_command(command) == with_lf
     expect files_in("out") == if with_lf.exit_code == 0 { written } else { checked_out }
+  })
+}
+
+test "a job whose file was lost doesn't pass its name on" with scenarios {
+  text = """
+    axis os: linux, macos
+    axis db: pg, mysql, maria
+    forbid db=maria os=macos
+    forbid db=mysql os=macos
+    """
+  with_matrix(four_jobs, () => {
+    expect run_command("m plan").exit_code == 0
+    remove_file("plan/jobs/job-004.json")
+    if each(false, true) { write_with_crlf("plan/coverage.csv") }
+    write_file("m", text)
+    expect summary_of("m plan --keep plan") == """
+      job      group  time  os     db
+      job-001      1    0s  linux  pg
+      job-002      1    0s  linux  mysql
+      job-003      1    0s  macos  pg
+      job-005      1    0s  linux  maria
+
+      group  jobs  time
+      1         4    0s
+
+      4 jobs cover 4 of 4 permitted pairs.
+      Kept 3, added 1, dropped 0, moved 0.
+
+      """
+  })
+}
+
+test "numbers go on from the highest name in the table's last column" with scenarios {
+  (rows, last) = each(
+    ("", "job-009\n"),
+    ("a=x,b=y,covered,job-999 job-1000 job-020\na=x,b=z,impossible,\n", "job-1002\n"),
+    ("a=job-900,b=job-901,covered,job-020", "job-022\n"),
+    ("a=x,b=y,covered,\"job-020 job-030\"\n", "job-032\n"),
+    ("a=x,b=y,covered,mine job-0900 job-99999999999999999999\n", "job-009\n"),
+  )
+  with_matrix(small, () => {
+    write_old_job("job-007", 1, "os=linux cc=gcc")
+    write_file("old/coverage.csv", "first,second,status,jobs\n{rows}")
+    expect summary_of("m out --keep old").ends_with("Kept 1, added 2, dropped 0, moved 0.\n")
+    expect read_file("out/last-job.txt") == last
+  })
+}
+
+test "a table that lacks a plan's first line can't be kept" with scenarios {
+  text = each("", "first,second,status,jobs", "first,second,status,jobs,notes\n", "a,b,c,job-009\n")
+  with_matrix(small, () => {
+    write_old_job("job-001", 1, "os=linux cc=gcc")
+    write_file("old/coverage.csv", text)
+    expect_blamed("old/coverage.csv")
   })
 }

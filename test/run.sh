@@ -44,3 +44,14 @@ code=0
 [ "$code" -eq 2 ]
 grep -q 'again/jobs/job-013.json' error
 [ ! -e never ]
+
+# So is a table that's a pipe, or a link to nothing.
+for make in mkfifo 'ln -s nowhere'; do
+  rm before/coverage.csv
+  $make before/coverage.csv
+  code=0
+  "$PROGRAM" "$example" never --keep before 2> error || code=$?
+  [ "$code" -eq 2 ]
+  grep -q 'before/coverage.csv' error
+  [ ! -e never ]
+done
