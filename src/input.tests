@@ -166,3 +166,38 @@ test "renaming axes changes nothing but their names, however often it's done" (
     expect twice.filter(file => file.name.has('/')) == expected
   }
 }
+
+test "whichever files are lost, new jobs are numbered on from every name that's left" (
+  runs: Runs,
+  is_lost: [Bool; 11],
+) {
+  var files = List<File>()
+  for run in runs {
+    // The table is first, and always stays.
+    var left = List<File>()
+    for at, file in files {
+      if at == 0 or not is_lost[at % 11] { left.push(file) }
+    }
+
+    before = jobs_in(left).map(job => job.name)
+    if before.is_empty() { left.clear() }
+    old_plan = if left.is_empty() { OldPlan.new() } else { read_back(left) }
+    made = run.report(old_plan) catch _ { continue }
+    files = made.files()
+    expect old_plan.jobs.size == before.size
+
+    var last = 0
+    for file in left {
+      for word in file.contents.split_in(ascii_set(" ,\"\n")) {
+        if word.strip_prefix("job-")?.to_int() is some(number) { last = max(last, number) }
+      }
+    }
+
+    for job in jobs_in(files) {
+      if before.has(job.name) { continue }
+      expect not left.any(file => file.contents.contains(job.name))
+      last += 1
+      expect job.name == "job-{last.zero_pad(3)}"
+    }
+  }
+}
