@@ -19,7 +19,8 @@ None.
    The exceptions are edits to the plan's own files, and a file that's added while a run is saving.
 7. The plan is for the matrix that I wrote: no line of it is dropped, and none says more than I did.
 8. Through any chain of kept plans, a name never passes to another job, and a kept job never changes
-   its value on an axis that stays.
+   its value on an axis that stays. No new job gets a name that the kept folder's table holds, even
+   if that job's file is lost.
 9. Keeping a plan that has no given-up pair, with the same matrix and options, changes no job and no
    group.
 10. A kept plan obeys every rule that a fresh one must.
@@ -59,6 +60,8 @@ None.
 - Old jobs are filled in from the lowest number up, with no regard to `require` lines. New jobs are
   pruned from the last one built to the first.
 - Only the kept folder says which numbers are used, even if OUT has a plan with higher ones.
+- In the last column of a kept table, a word counts only if it's a name as the command spells it.
+  Other words are ignored, and so are quotes around the column.
 - A job's number has to fit in 63 bits. A run that would need a higher one exits with 2.
 - The numbers in the summary's `Kept` line have no commas in them.
 - An old job's file is JSON with just the five fields, a name as the command spells it (not `job-1`,

@@ -105,13 +105,18 @@ of these reasons that applies:
 | `the search gave up` | Filling it in used up `--max-backtracks` |
 | `not needed` | Other jobs have all its pairs and meet its `require` lines. New jobs are removed first, and then old ones from the highest number down |
 
-New jobs are added for what the old ones leave unmet, and are numbered on from the highest number
-used so far. They go to the lightest groups, as do jobs whose group is past `--machines`. After
-that, a job moves only while its group takes longer than the lightest would with that job added.
-If no job has a time, each counts as a second.
+New jobs are added for what the old ones leave unmet. They go to the lightest groups, as do jobs
+whose group is past `--machines`. After that, a job moves only while its group takes longer than the
+lightest would with that job added. If no job has a time, each counts as a second.
 
-Nothing is written if FOLDER is missing or has no jobs, or if a job's file or `last-job.txt` is
-unreadable or isn't of the form that the command writes.
+New jobs are numbered on from the highest of the old jobs, `last-job.txt`, and the names in the last
+column of FOLDER's `coverage.csv`. A job whose file is lost isn't an old job, and isn't listed as
+dropped, but the table stops its name from being used again. With no table, only the old jobs and
+`last-job.txt` count, so a lost job's name can pass to a new one.
+
+Nothing is written if FOLDER is missing or has no jobs, if a job's file or `last-job.txt` is
+unreadable or isn't of the form that the command writes, or if `coverage.csv` is unreadable or lacks
+a plan's first line.
 
 Kept plans can grow longer than fresh ones. A run without `--keep` starts again from `job-001`.
 
@@ -224,6 +229,7 @@ These are only tested:
   files are read back and compared with trying every combination, and the summary with the files.
 - That all the plan's files are written, and to the folder that was named.
 - Reading the plan that `--keep` names, and refusing one that isn't of the command's form.
+- That the last number is as high as every name in the kept folder's table.
 - That a plan with CR LF gives the same result as with LF.
 - That each old job is kept or listed as dropped, and that `the search gave up` and `not needed` are
   right. That new jobs are added only for what's unmet, and are numbered without gaps.

@@ -2,8 +2,9 @@
 import io
 import json
 import ./groups { GroupNumber }
-import ./keeping { OldJob, OldPlan }
-import ./report { JobFile, last_job_file }
+import ./keeping { JobNumber, OldJob, OldPlan }
+import ./old_table
+import ./report { JobFile, coverage_file, last_job_file }
 
 pub data NoOldJobs {}
 
@@ -36,13 +37,33 @@ fn read_files(folder: Path) -> OldPlan {
     plan.note_used(number)
   }
 
+  // The table still names a job whose file has been lost.
+  if names.has(coverage_file) {
+    for number in numbers_in_table(folder) { plan.note_used(number) }
+  }
+
   plan
 }
 
-// Reading a pipe could wait forever.
+fn numbers_in_table(folder: Path) -> List<JobNumber> {
+  check_is_file("{folder}/{coverage_file}")
+  if not old_table.has_header(folder) {
+    fail Malformed { name: coverage_file, problem: "expected a plan's first line" }
+  }
+
+  // Another program may have put the column in quotes.
+  old_table.job_names(folder)
+    .filter_map(name => report.job_number(try name.trim_chars("\"").utf8()))
+}
+
 fn read_file(file: Path) -> List<u8> {
-  if io.stat(file) is some(stat) and stat.kind is not :file { fail io.error(file, :not_file) }
+  check_is_file(file)
   io.read(file)
+}
+
+// Reading a pipe could wait forever.
+fn check_is_file(file: Path) {
+  if io.stat(file) is some(stat) and stat.kind is not :file { fail io.error(file, :not_file) }
 }
 
 fn parse_job(file: Str, contents: [u8]) -> OldJob {

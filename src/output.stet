@@ -3,7 +3,8 @@
 import file_trees
 import io
 import system
-import ./report { File, coverage_file, coverage_header, last_job_file }
+import ./old_table
+import ./report { File, coverage_file, last_job_file }
 
 // The folder has something that this program didn't write.
 pub data ForeignEntry { name: Text }
@@ -50,7 +51,7 @@ fn check_replaceable(folder: Path) {
     io.exists(folder) returned false or any io.walk(walked, _, _) returned entries {
       identical(walked, folder)
         and (entries.is_empty()
-          or (has_coverage_table(folder) returned true
+          or (old_table.has_header(folder) returned true
             and check_against_table(folder, entries) returned _))
         and every entry in entries {
           (entry.stat.kind is :folder and is_plan_folder(entry.name))
@@ -73,14 +74,14 @@ fn check_replaceable(folder: Path) {
 
   // Anyone might use these names, so it's the table's first line that shows whose they are.
   first = entries.first() else return
-  if not has_coverage_table(folder) { fail ForeignEntry { name: first.name } }
+  if not old_table.has_header(folder) { fail ForeignEntry { name: first.name } }
   check_against_table(folder, entries)
 }
 
 // A plan's table names every one of its jobs, and its groups list nothing else. The last job may
 // have been dropped, so that file only has to hold a name.
 fn check_against_table(folder: Path, entries: [io.WalkEntry]) {
-  jobs = jobs_in_table(folder)
+  jobs = old_table.job_names(folder)
   for entry in entries {
     is_ours = match entry.name.cut('/') {
       ("jobs", some(file)) => jobs.has(file.trim_suffix(".json").bytes)
@@ -93,17 +94,6 @@ fn check_against_table(folder: Path, entries: [io.WalkEntry]) {
   }
 }
 
-fn jobs_in_table(folder: Path) -> Set<List<u8>> {
-  var jobs = Set<List<u8>>()
-  io.open("{folder}/{coverage_file}").each_line(row => {
-    if row.cut_last(',') is (_, some(names)) {
-      for name in names.words() { jobs.add(name) }
-    }
-  })
-
-  jobs
-}
-
 fn lists_only(group: Path, jobs: Set<List<u8>>) -> Bool {
   // Another run may have replaced the folder, and then this file has nothing left to lose.
   contents = io.read(group) catch io.Error { reason: :missing, .. } { return true }
@@ -113,15 +103,6 @@ fn lists_only(group: Path, jobs: Set<List<u8>>) -> Bool {
 fn names_a_job(last_job: Path) -> Bool {
   contents = io.read(last_job) catch io.Error { reason: :missing, .. } { return true }
   report.last_job_number(contents) is not none
-}
-
-fn has_coverage_table(folder: Path) -> Bool {
-  table = io.open("{folder}/{coverage_file}") catch io.Error { reason: :missing, .. } {
-    return false
-  }
-
-  headers: List<Text> = [coverage_header, coverage_header.replace("\n", "\r\n")]
-  headers.any(header => table.read_exact(0, header.size) is some(start) and start == header.bytes)
 }
 
 fn is_plan_folder(name: Str) -> Bool { name is "jobs" | "groups" }
