@@ -1,8 +1,10 @@
 #!/usr/bin/env python3
 """Replaces folders that have access lists. The simulated disk doesn't give those a meaning."""
 import errno
+import itertools
 import os
 import pathlib
+import random
 import struct
 import subprocess
 import sys
@@ -78,3 +80,77 @@ plan = new_plan()
 plan.chmod(0o750)
 os.setxattr(plan.parent, DEFAULT, lets_one_in)
 check_carried_over(plan)
+
+
+def rights(path, user, groups):
+    """What Linux lets someone other than the owner do: each mix of read, write and search."""
+    mode, own_group, own_list, _ = permissions(path)
+    mask, other = mode >> 3 & 7, mode & 7
+    if own_list and mask:
+        entries = list(struct.iter_unpack("<HHI", own_list[4:]))
+        as_user = [bits for tag, bits, named in entries if (tag, named) == (USER, user)]
+        as_member = [
+            bits
+            for tag, bits, named in entries
+            if (tag == OWN_GROUP and own_group in groups) or (tag == GROUP and named in groups)
+        ]
+        grants = [bits & mask for bits in as_user or as_member] or [other]
+    else:
+        grants = [mask if own_group in groups else other]
+    return {wanted for wanted in range(8) for bits in grants if wanted & bits == wanted}
+
+
+# Only root can give a folder to a group that it isn't in.
+other_group = 4321 if os.geteuid() == 0 else max(os.getgroups(), default=os.getegid())
+all_groups = [os.getegid(), other_group, 5678]
+people = [
+    (user, groups)
+    for user in (1234, 1235, 1236)
+    for count in range(4)
+    for groups in itertools.combinations(all_groups, count)
+]
+
+
+def check_nobody_is_let_in(seed):
+    rng = random.Random(seed)
+
+    def any_rights():
+        return rng.choice([0, 1, 2, 5, 5, 7])
+
+    def any_list():
+        users = {user: any_rights() for user in rng.sample([1234, 1235], rng.randrange(3))}
+        groups = {group: any_rights() for group in rng.sample(all_groups, rng.randrange(2))}
+        return access_list(any_rights(), any_rights(), any_rights(), users, groups)
+
+    plan = new_plan(rng.choice([None, any_list()]), rng.choice(["plan"] * 5 + ["p" * 255]))
+    edits = [
+        lambda: os.setxattr(plan, ACCESS, any_list()),
+        lambda: os.setxattr(plan, DEFAULT, any_list()),
+        lambda: os.setxattr(plan.parent, DEFAULT, any_list()),
+        lambda: list_of(plan, ACCESS) and os.removexattr(plan, ACCESS),
+        lambda: plan.chmod(0o700 | any_rights() << 3 | any_rights()),
+        lambda: os.chown(plan, -1, other_group),
+    ]
+    for edit in rng.choices(edits, k=rng.randrange(4)):
+        edit()
+
+    before, inode = permissions(plan), plan.stat().st_ino
+    allowed = [rights(plan, *person) for person in people]
+    result = run(plan, *rng.choice([[], ["--keep", plan]]), umask=rng.choice([0, 0o022, 0o077]))
+    assert list(plan.parent.iterdir()) == [plan], seed
+    for person, old_rights in zip(people, allowed):
+        assert rights(plan, *person) <= old_rights, (seed, person)
+
+    if result.returncode == 0:
+        assert plan.stat().st_ino != inode, seed
+        return
+
+    assert result.returncode == 3 and (permissions(plan), plan.stat().st_ino) == (before, inode)
+    if before[2] or "access is denied" not in result.stderr:
+        assert "access list" in result.stderr and len(plan.name) == 255, (seed, result)
+    else:
+        assert plan.stat().st_gid != os.getegid(), (seed, result)
+
+
+for seed in range(400):
+    check_nobody_is_let_in(seed)
