@@ -29,6 +29,7 @@ None.
     what it did.
 12. Every rename is obeyed in full, or the run is refused and nothing is written.
 13. A plan with CR LF line ends gives the same result as with LF.
+14. Replacing a folder never lets in anyone whom it shut out.
 
 ## Other rules
 - The same matrix, options and old jobs always give the same plan. Without `--keep`, any edit to the
@@ -49,8 +50,14 @@ None.
 - `--machines` is at most 10,000. Each machine gets a file, which is empty if it has no jobs.
 - The output folder's parent has to exist, and the folder can't be a link or hold the matrix. It
   can't be the working folder either.
-- The new folder is no more open than the old, but may be less: a group can lose its right
-  to write.
+- Where no access list is involved, the new folder has the old one's mode less the umask, so a group
+  can lose its right to write. A folder whose group has rights of its own is refused, unless a new
+  folder would get that group.
+- A list that the folder inherited is carried over like any other, so a later change to its parent's
+  default list doesn't reach it.
+- Lists can't be carried over if the folder's name is over 238 bytes, or if a killed run's
+  `.partial-tree-of-NAME` beside it has been opened to other users. Then the run exits with 3 if the
+  folder has a list, or its parent would give it one.
 - An earlier plan is known by its files' names and the table's first line. A job's file has to be
   for a job that the table names, and a group's file has to list only such jobs. Missing job and
   group files don't matter. A group file added by hand counts as an edit if it lists only the plan's

@@ -67,7 +67,14 @@ after 10,000 dead ends. Raise `--max-backtracks` to search longer, or lower it t
 A pair whose search gave up is still covered if it can be swapped into a job that's already built.
 
 Each run replaces the whole folder. It refuses a folder that holds anything but an earlier plan.
-Edits to a plan's own files can be lost, and so is a file that's added while a run is saving.
+Edits to a plan's own files can be lost, and so is a file that's added while a run is saving. Modes
+and access lists inside the folder count as such edits, so set them on the folder itself.
+
+Replacing the folder never lets in anyone whom it shut out. On Linux, its access list and its
+default list, as `setfacl` sets them, are carried over with its mode. A folder with no list doesn't
+pick one up from its parent. If the lists can't be carried over, the command says so, exits with 3
+and leaves the folder as it was. Other kinds of list, such as NFSv4's or a Mac's, aren't carried
+over.
 
 It exits with 0 when the plan is written, even if some pairs are unplaced. It exits with 1 if the
 matrix has a mistake or a required job can't be built, 2 for a wrong command line, an unreadable
@@ -242,6 +249,8 @@ These are only tested:
   take it.
 - That fresh plans are short. They aren't always the shortest: 13 axes of 3 values take 20 jobs or
   fewer, where 15 would do.
+- That a folder's access lists are carried over, and that replacing it lets nobody new in. For
+  generated lists and modes on a real disk, each user's rights are worked out before and after.
 - That a crash, a failing disk or a second run leaves the old plan or the new one.
 - Size. 50 axes of 10 values take about a second, and 30 axes of 30 values about 13 seconds.
   Thousands of tangled forbidden pairs can take minutes, since each pair may need a long search.

@@ -3,6 +3,7 @@ import cli
 import error
 import io
 import system
+import ./access_lists
 import ./groups { MachineCount }
 import ./input
 import ./keeping { OldPlan }
@@ -120,7 +121,15 @@ fn save_plan(report: Report, old_plan: OldPlan, options: Options) {
         "{out.text()} wasn't replaced, because it holds {entry.name}, which isn't part of a plan"
       }
       output.HoldsMatrix(_) => "{out.text()} wasn't replaced, because the matrix is there"
+      access_lists.NotCarriedOver(_) => {
+        "{out.text()} wasn't replaced, because the new folder couldn't get the same access list"
+      }
       io.Error(reason) => reason.unquoted()
+      system.FsError(reason) => io.error(out.path(), reason).unquoted()
+      error.Error(reason) if reason.cause is :denied and access_lists.are_set_on(out.path()) => {
+        needs = "the owner and group that a new folder would get"
+        "{out.text()}: {reason}. It has an access list, and so can only be replaced if it has {needs}"
+      }
       error.Error(reason) => "{out.text()}: {reason}"
     })
   }

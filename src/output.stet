@@ -3,6 +3,7 @@
 import file_trees
 import io
 import system
+import ./access_lists
 import ./old_table
 import ./report { File, coverage_file, last_job_file }
 
@@ -23,6 +24,7 @@ pub fn save<E>(folder: Path, files: [File], matrix_file: Path, confirm: fn() fai
     files.read,
     file_trees.save_tree_with,
     file_trees.TreeWriter.add_file,
+    access_lists.carry_over,
   ]
 
   if holds_file(folder, matrix_file) { fail HoldsMatrix {} }
@@ -36,7 +38,9 @@ pub fn save<E>(folder: Path, files: [File], matrix_file: Path, confirm: fn() fai
 
   file_trees.save_tree_with(folder, options, tree => {
     confirm()
-    for file in files { tree.add_file(file.name, fill: add => add(file.contents)) }
+    access_lists.carry_over(folder, () => {
+      for file in files { tree.add_file(file.name, fill: add => add(file.contents)) }
+    })
   })
 }
 

@@ -80,6 +80,22 @@ plan = new_plan()
 plan.chmod(0o750)
 os.setxattr(plan.parent, DEFAULT, lets_one_in)
 check_carried_over(plan)
+assert not any(list_of(path, ACCESS) for path in plan.rglob("*"))
+
+# A killed run's leftovers are cleared away, unless they've been opened up. Then the new folder is
+# built somewhere else, and they mustn't be mistaken for it.
+plan = new_plan()
+os.setxattr(plan, ACCESS, lets_one_in)
+before = permissions(plan)
+leftovers = plan.parent / ".partial-tree-of-plan"
+leftovers.mkdir(0o700)
+check_carried_over(plan)
+for inside in "", "tree":
+    (leftovers / inside).mkdir(parents=True, exist_ok=True)
+    leftovers.chmod(0o755)
+    result = run(plan)
+    assert result.returncode == 0 or (result.returncode == 3 and "access list" in result.stderr)
+    assert permissions(plan) == before
 
 
 def rights(path, user, groups):
@@ -146,10 +162,12 @@ def check_nobody_is_let_in(seed):
         return
 
     assert result.returncode == 3 and (permissions(plan), plan.stat().st_ino) == (before, inode)
-    if before[2] or "access is denied" not in result.stderr:
-        assert "access list" in result.stderr and len(plan.name) == 255, (seed, result)
-    else:
+    if "access is denied" in result.stderr:
         assert plan.stat().st_gid != os.getegid(), (seed, result)
+        assert ("access list" in result.stderr) == any(before[2:]), (seed, result)
+    else:
+        assert "access list" in result.stderr and len(plan.name) == 255, (seed, result)
+        assert any(before[2:]) or list_of(plan.parent, DEFAULT), (seed, result)
 
 
 for seed in range(400):

@@ -1,0 +1,107 @@
+// Carries a folder's POSIX access lists over to the one that's being built to replace it. Left to
+// itself, the new folder would get the old one's mode, but its parent's lists.
+import file_details
+import io
+import system { Disk, FsError, OpenFile }
+import unix { FileControl, FileInfo }
+
+// The new folder might let in someone whom the old one shuts out.
+pub data NotCarriedOver {}
+
+const own_list = "system.posix_acl_access"
+const default_list = "system.posix_acl_default"  // what new files in a folder start with
+
+// Just a version number. Setting it removes a list.
+const no_list: List<u8> = [2, 0, 0, 0]
+
+// Call it first thing in `file_trees.save_tree_with`, and add the files in `fill`. The new folder
+// then has its lists before anyone else can reach it.
+pub fn carry_over<E>(folder: Path, fill: fn() fails E) {
+  // It sets permissions, and makes and removes one empty file. It changes nothing else.
+  claim never uses files except [
+    fill,
+    files.read,
+    Disk.open,
+    Disk.open_to_change,
+    FileControl.set_attribute,
+    file_details.set_metadata,
+    passes_on_a_list,
+  ]
+
+  if not io.exists(folder) { return fill() }
+  replaced = io.Folder.open_to_read(folder)
+  new = folder_needing_lists(folder, replaced.handle) else return fill()
+  copy_list(default_list, replaced.handle, new)
+  fill()
+
+  // These come last, since they can clear the bit that gives new files the folder's group.
+  copy_list(own_list, replaced.handle, new)
+  metadata = file_details.metadata_of(replaced)
+  file_details.set_metadata(new, mode: metadata.mode, group: metadata.group) catch _ {
+    fail NotCarriedOver {}
+  }
+}
+
+// It's only for a message, so a folder that can't be read counts as having none.
+pub fn are_set_on(folder: Path) -> Bool {
+  has_lists(io.Folder.open_to_read(folder).handle) catch _ { false }
+}
+
+// The new folder, unless neither it nor the old one has a list.
+fn folder_needing_lists(folder: Path, replaced: OpenFile) -> OpenFile? {
+  name = folder.name() else fail FsError.invalid
+  parent = match Disk.open_to_change(:path(folder)) {
+    :ok(parent) => parent
+    :failed(reason) => fail reason
+  }
+
+  new = find_new_folder(parent, name.bytes) else {
+    if has_lists(replaced) or passes_on_a_list(parent, name.bytes) { fail NotCarriedOver {} }
+    return none
+  }
+
+  if has_lists(replaced) or has_lists(new) { new } else { none }
+}
+
+// A save builds it in a private folder, as the only folder there. It's somewhere else if the name
+// is too long for that, or if a killed save's leftovers have been opened to other users.
+fn find_new_folder(parent: OpenFile, name: [u8]) -> OpenFile? {
+  stage = try open_in(parent, concat([".partial-tree-of-", name]))
+  :ok(entries) = FileInfo.read_folder(stage) else return none
+  [entry] = entries.filter(entry => entry.kind is :folder) else return none
+  new = try open_in(stage, entry.name)
+  if FileInfo.read_folder(new) is :ok([]) { new } else { none }
+}
+
+fn open_in(folder: OpenFile, name: [u8]) -> OpenFile? {
+  :ok(opened) = Disk.open(folder.entry(name), :manage, :private) else return none
+  opened
+}
+
+// The limits don't let this program read the parent's list, so it makes a file there to find out.
+fn passes_on_a_list(parent: OpenFile, name: [u8]) -> Bool {
+  trial = match Disk.draft(parent, name, :nothing, 0o600) {
+    :ok(trial) => trial
+    :failed(reason) => fail reason
+  }
+
+  if Disk.unlink(trial) is :failed(reason) { fail reason }
+  has_lists(trial)
+}
+
+fn has_lists(file: OpenFile) -> Bool {
+  read_list(own_list, file) is not none or read_list(default_list, file) is not none
+}
+
+fn copy_list(list: Str, from: OpenFile, to: OpenFile) {
+  :done = FileControl.set_attribute(to, list, read_list(list, from) else no_list)
+    else fail NotCarriedOver {}
+}
+
+fn read_list(list: Str, file: OpenFile) -> List<u8>? {
+  match FileInfo.get_attribute(file, list) {
+    :ok(entries) => entries
+    :failed(:missing | :unsupported) => none
+    :failed(reason) => fail reason
+  }
+}
