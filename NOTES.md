@@ -32,7 +32,7 @@ None.
 14. Replacing a folder never lets in anyone whom it shut out.
 
 ## Other rules
-- The same matrix, options and old jobs always give the same plan. Without `--keep`, any edit to the
+- The same matrix, options and old plan always give the same plan. Without `--keep`, any edit to the
   matrix may change every job and renumber them.
 - Any job that has all of a `require` line's choices meets it, so one job can meet several lines.
 - A matrix whose forbidden pairs leave no job at all is refused.

@@ -127,8 +127,8 @@ fn save_plan(report: Report, old_plan: OldPlan, options: Options) {
       io.Error(reason) => reason.unquoted()
       system.FsError(reason) => io.error(out.path(), reason).unquoted()
       error.Error(reason) if reason.cause is :denied and access_lists.are_set_on(out.path()) => {
-        needs = "the owner and group that a new folder would get"
-        "{out.text()}: {reason}. It has an access list, and so can only be replaced if it has {needs}"
+        advice = "To carry its access list over, it needs the owner and group of a new folder"
+        "{out.text()}: {reason}. {advice}"
       }
       error.Error(reason) => "{out.text()}: {reason}"
     })
