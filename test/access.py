@@ -1,5 +1,6 @@
 #!/usr/bin/env python3
 """Replaces folders that have access lists. The simulated disk doesn't give those a meaning."""
+import ctypes
 import errno
 import itertools
 import os
@@ -13,6 +14,7 @@ import tempfile
 ACCESS, DEFAULT = "system.posix_acl_access", "system.posix_acl_default"
 OWNER, USER, OWN_GROUP, GROUP, MASK, OTHER = 1, 2, 4, 8, 16, 32
 NO_ID = 0xFFFFFFFF
+PR_SET_SECUREBITS, SECBIT_NOROOT = 28, 1
 
 
 def access_list(group, mask, other, users={}, groups={}):
@@ -33,9 +35,16 @@ def permissions(path):
     return path.stat().st_mode, path.stat().st_gid, list_of(path, ACCESS), list_of(path, DEFAULT)
 
 
-def run(plan, *options, umask=0o022):
+def obey_modes():
+    """The next program that this process runs is bound by modes and lists, even if it's root's."""
+    if os.geteuid() == 0:
+        assert ctypes.CDLL(None).prctl(PR_SET_SECUREBITS, ctypes.c_ulong(SECBIT_NOROOT)) == 0
+
+
+def run(plan, *options, umask=0o022, ordinary=False):
     command = [os.environ["PROGRAM"], "m", plan, *options]
-    return subprocess.run(command, capture_output=True, text=True, umask=umask)
+    start = obey_modes if ordinary else None
+    return subprocess.run(command, capture_output=True, text=True, umask=umask, preexec_fn=start)
 
 
 def new_plan(passed_on=None, name="plan"):
@@ -47,10 +56,10 @@ def new_plan(passed_on=None, name="plan"):
     return plan
 
 
-def check_carried_over(plan):
+def check_carried_over(plan, ordinary=False):
     before = permissions(plan)
     for options in [], ["--keep", plan]:
-        result = run(plan, *options)
+        result = run(plan, *options, ordinary=ordinary)
         assert (result.returncode, result.stderr) == (0, ""), result
         assert (plan / "last-job.txt").exists() == bool(options)
         assert permissions(plan) == before, (permissions(plan), before)
@@ -96,6 +105,21 @@ for inside in "", "tree":
     result = run(plan)
     assert result.returncode == 0 or (result.returncode == 3 and "access list" in result.stderr)
     assert permissions(plan) == before
+
+# A plan that's frozen is refused, and is replaced once it's writable again.
+for chmod in ["chmod"], ["chmod", "-R"]:
+    plan = new_plan()
+    os.setxattr(plan, ACCESS, lets_one_in)
+    subprocess.run([*chmod, "a-w", plan], check=True)
+    assert run(plan, ordinary=True).returncode == 3
+    assert os.listdir(plan.parent) == ["plan"], os.listdir(plan.parent)
+    subprocess.run([*chmod, "u+w", plan], check=True)
+    check_carried_over(plan, ordinary=True)
+
+# Root isn't bound by a mode, and carries it over.
+if os.geteuid() == 0:
+    plan.chmod(0o550)
+    check_carried_over(plan)
 
 
 def rights(path, user, groups):
