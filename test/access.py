@@ -1,7 +1,9 @@
 #!/usr/bin/env python3
 """Replaces folders that have access lists. The simulated disk doesn't give those a meaning."""
+import contextlib
 import ctypes
 import errno
+import glob
 import itertools
 import os
 import pathlib
@@ -17,9 +19,9 @@ NO_ID = 0xFFFFFFFF
 PR_SET_SECUREBITS, SECBIT_NOROOT = 28, 1
 
 
-def access_list(group, mask, other, users={}, groups={}):
+def access_list(group, mask, other, users={}, groups={}, owner=7):
     """Linux's form of a list. Each right is a digit of a mode."""
-    entries = [(OWNER, 7, NO_ID), (OWN_GROUP, group, NO_ID), (MASK, mask, NO_ID)]
+    entries = [(OWNER, owner, NO_ID), (OWN_GROUP, group, NO_ID), (MASK, mask, NO_ID)]
     entries += [(OTHER, other, NO_ID)]
     entries += [(USER, rights, user) for user, rights in users.items()]
     entries += [(GROUP, rights, named) for named, rights in groups.items()]
@@ -196,3 +198,100 @@ def check_nobody_is_let_in(seed):
 
 for seed in range(400):
     check_nobody_is_let_in(seed)
+
+
+@contextlib.contextmanager
+def limited_by_mode(folder, owner):
+    mode = folder.stat().st_mode
+    folder.chmod(mode & ~0o700 | owner << 6)
+    limited = permissions(folder)
+    yield
+    assert permissions(folder) == limited
+    folder.chmod(mode)
+
+
+@contextlib.contextmanager
+def limited_by_default_list(folder, owner):
+    old_list = list_of(folder, DEFAULT)
+    os.setxattr(folder, DEFAULT, access_list(0, 5, 0, users={1234: 5}, owner=owner))
+    limited = permissions(folder)
+    yield
+    assert permissions(folder) == limited
+    os.setxattr(folder, DEFAULT, old_list) if old_list else os.removexattr(folder, DEFAULT)
+
+
+# Each way to deny the owner a right that a run needs: how, where, and the rights that are left.
+obstacles = [
+    (limit, place, owner)
+    for limit, place, choices in [
+        (limited_by_mode, "plan", range(7)),
+        # The library lets root replace a plan whose jobs are read-only, privileged or not.
+        (limited_by_mode, "plan/jobs", [n for n in range(7) if n != 5 or os.geteuid() != 0]),
+        (limited_by_mode, ".", [5]),
+        (limited_by_default_list, "plan", range(7)),
+        (limited_by_default_list, ".", range(7)),
+    ]
+    for owner in choices
+]
+
+
+def plan_with(lists):
+    plan = new_plan(passed_on=lets_one_in if lists == "inherited" else None)
+    if lists in (ACCESS, DEFAULT):
+        os.setxattr(plan, lists, lets_one_in)
+    return plan
+
+
+def all_in(folder):
+    return {
+        path: (permissions(path), path.stat().st_ino, path.is_file() and path.read_bytes())
+        for path in folder.rglob("*")
+    }
+
+
+def check_refusal_leaves_no_trace(lists, obstacle, start):
+    limit, place, owner = obstacle
+    case = lists, obstacle, start
+    plan = plan_with(lists)
+    if start == "empty" and place != "plan/jobs":
+        subprocess.run(["rm", "-r", *plan.iterdir()], check=True)
+
+    before = all_in(plan.parent)
+    with limit(plan.parent / place, owner):
+        result = run(plan, *(["--keep", plan] if start == "kept" else []), ordinary=True)
+
+    is_unreadable = limit is limited_by_mode and owner != 5
+    assert result.returncode == (2 if start == "kept" and is_unreadable else 3), (case, result)
+    assert all_in(plan.parent) == before, (case, os.listdir(plan.parent))
+    if start == "empty":
+        assert run(plan, ordinary=True).returncode == 0, case
+    check_carried_over(plan, ordinary=True)
+    assert os.listdir(plan.parent) == ["plan"], case
+
+
+kinds_of_list = [None, ACCESS, DEFAULT, "inherited"]
+for case in itertools.product(kinds_of_list, obstacles, ["empty", "replaced", "kept"]):
+    check_refusal_leaves_no_trace(*case)
+
+
+def freeze_during_a_run():
+    """Returns False if the run was too quick to catch."""
+    plan = plan_with(ACCESS)
+    before, inode = all_in(plan.parent), plan.stat().st_ino
+    command = [os.environ["PROGRAM"], "m", plan, "--machines", "10000"]
+    child = subprocess.Popen(
+        command, stdout=subprocess.DEVNULL, stderr=subprocess.DEVNULL, preexec_fn=obey_modes
+    )
+    while plan.stat().st_ino == inode and not glob.glob(f"{plan.parent}/.*/.*/groups"):
+        assert child.poll() in (None, 0)
+
+    with limited_by_mode(plan, 5):
+        is_in_time = plan.stat().st_ino == inode
+        child.wait()
+
+    if is_in_time:
+        assert child.returncode == 3 and all_in(plan.parent) == before, os.listdir(plan.parent)
+    return is_in_time
+
+
+assert any(freeze_during_a_run() for _ in range(5))
