@@ -30,6 +30,7 @@ None.
 12. Every rename is obeyed in full, or the run is refused and nothing is written.
 13. A plan with CR LF line ends gives the same result as with LF.
 14. Replacing a folder never lets in anyone whom it shut out.
+15. A refused run leaves the folder as it was, and nothing beside it that stops a later run.
 
 ## Other rules
 - The same matrix, options and old plan always give the same plan. Without `--keep`, any edit to the
@@ -53,6 +54,7 @@ None.
 - Where no access list is involved, the new folder has the old one's mode less the umask, so a group
   can lose its right to write. A folder whose group has rights of its own is refused, unless a new
   folder would get that group.
+- Root can replace a read-only folder. It stays read-only if an access list is involved.
 - A list that the folder inherited is carried over like any other, so a later change to its parent's
   default list doesn't reach it.
 - Lists can't be carried over if the folder's name is over 238 bytes, or if a killed run's

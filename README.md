@@ -76,6 +76,9 @@ pick one up from its parent. If the lists can't be carried over, the command say
 and leaves the folder as it was. Other kinds of list, such as NFSv4's or a Mac's, aren't carried
 over.
 
+To freeze a plan, make its folder read-only, as with `chmod a-w plan`. Unless you're root, a run
+then exits with 3 and changes nothing. Once the folder is writable again, the next run replaces it.
+
 It exits with 0 when the plan is written, even if some pairs are unplaced. It exits with 1 if the
 matrix has a mistake or a required job can't be built, 2 for a wrong command line, an unreadable
 file or a plan that can't be kept, and 3 if the output can't be written. The summary is printed

@@ -3,7 +3,7 @@
 import file_details
 import io
 import system { Disk, FsError, OpenFile }
-import unix { FileControl, FileInfo }
+import unix { Access, FileControl, FileInfo }
 
 // The new folder might let in someone whom the old one shuts out.
 pub data NotCarriedOver {}
@@ -34,9 +34,13 @@ pub fn carry_over<E>(folder: Path, fill: fn() fails E) {
   copy_list(default_list, replaced.handle, new)
   fill()
 
+  // A read-only folder can't be replaced. If the new one got its mode first, the save couldn't
+  // empty that one to remove it, and nor could any later save.
+  metadata = file_details.metadata_of(replaced)
+  if holds_back_this_user(metadata.mode, folder) { fail FsError.denied }
+
   // These come last, since they can clear the bit that gives new files the folder's group.
   copy_list(own_list, replaced.handle, new)
-  metadata = file_details.metadata_of(replaced)
   file_details.set_metadata(new, mode: metadata.mode, group: metadata.group) catch _ {
     fail NotCarriedOver {}
   }
@@ -45,6 +49,13 @@ pub fn carry_over<E>(folder: Path, fill: fn() fails E) {
 // It's only for a message, so a folder that can't be read counts as having none.
 pub fn are_set_on(folder: Path) -> Bool {
   has_lists(io.Folder.open_to_read(folder).handle) catch _ { false }
+}
+
+// The folder is this user's own. Whether its mode binds them is for the system to say: it doesn't
+// bind root, unless root has given up its privileges.
+fn holds_back_this_user(mode: Int, folder: Path) -> Bool {
+  mode & 0o700 != 0o700
+    and Access.all.any(access => FileInfo.check_access(folder, access) is not :done)
 }
 
 // The new folder, unless neither it nor the old one has a list.
