@@ -46,6 +46,17 @@ pub fn carry_over<E>(folder: Path, fill: fn() fails E) {
   }
 }
 
+// Call it when a save is denied. If the parent's default list doesn't let an owner read, the save
+// can't open the private folder that it has just made. It leaves it, and later saves find it busy.
+pub fn remove_empty_stage(folder: Path) {
+  claim never uses files except [Disk.open_to_change, FileControl.remove_folder_in]
+
+  // There's usually none to remove, and the save's own failure is the one to report.
+  name = folder.name() else return
+  :ok(parent) = Disk.open_to_change(:path(folder)) else return
+  _ = FileControl.remove_folder_in(parent, stage_name(name.bytes))
+}
+
 // It's only for a message, so a folder that can't be read counts as having none.
 pub fn are_set_on(folder: Path) -> Bool {
   has_lists(io.Folder.open_to_read(folder).handle) catch _ { false }
@@ -77,12 +88,14 @@ fn folder_needing_lists(folder: Path, replaced: OpenFile) -> OpenFile? {
 // A save builds it in a private folder, as the only folder there. It's somewhere else if the name
 // is too long for that, or if a killed save's leftovers have been opened to other users.
 fn find_new_folder(parent: OpenFile, name: [u8]) -> OpenFile? {
-  stage = try open_in(parent, concat([".partial-tree-of-", name]))
+  stage = try open_in(parent, stage_name(name))
   :ok(entries) = FileInfo.read_folder(stage) else return none
   [entry] = entries.filter(entry => entry.kind is :folder) else return none
   new = try open_in(stage, entry.name)
   if FileInfo.read_folder(new) is :ok([]) { new } else { none }
 }
+
+fn stage_name(name: [u8]) -> List<u8> { concat([".partial-tree-of-", name]) }
 
 fn open_in(folder: OpenFile, name: [u8]) -> OpenFile? {
   :ok(opened) = Disk.open(folder.entry(name), :manage, :private) else return none

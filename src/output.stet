@@ -1,5 +1,6 @@
 // Writes the output folder. It's replaced in one step, so that no job of an earlier plan is left
 // behind, and a run that's cut short leaves the earlier plan whole.
+import error
 import file_trees
 import io
 import system
@@ -25,6 +26,7 @@ pub fn save<E>(folder: Path, files: [File], matrix_file: Path, confirm: fn() fai
     file_trees.save_tree_with,
     file_trees.TreeWriter.add_file,
     access_lists.carry_over,
+    access_lists.remove_empty_stage,
   ]
 
   if holds_file(folder, matrix_file) { fail HoldsMatrix {} }
@@ -41,7 +43,10 @@ pub fn save<E>(folder: Path, files: [File], matrix_file: Path, confirm: fn() fai
     access_lists.carry_over(folder, () => {
       for file in files { tree.add_file(file.name, fill: add => add(file.contents)) }
     })
-  })
+  }) catch error.Error(e) {
+    if e.cause is :denied { access_lists.remove_empty_stage(folder) }
+    fail e
+  }
 }
 
 // A pipe, as in `<(command)`, has no real path to compare.
