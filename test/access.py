@@ -295,3 +295,11 @@ def freeze_during_a_run():
 
 
 assert any(freeze_during_a_run() for _ in range(5))
+
+# These folders are the user's own, with the user's own group, so that isn't what's wrong.
+for limit, place, owner in obstacles:
+    if owner == 5:
+        plan = plan_with(ACCESS)
+        with limit(plan.parent / place, owner):
+            result = run(plan, ordinary=True)
+        assert result.stderr == f"lean-matrix: {plan}: access is denied\n", (place, result)
