@@ -303,3 +303,47 @@ for limit, place, owner in obstacles:
         with limit(plan.parent / place, owner):
             result = run(plan, ordinary=True)
         assert result.stderr == f"lean-matrix: {plan}: access is denied\n", (place, result)
+
+
+def owner_and_group(path):
+    return path.stat().st_uid, path.stat().st_gid
+
+
+def check_advice(lists, obstacle, plan_ids, parent_group, is_group_passed_on):
+    case = lists, obstacle, plan_ids, parent_group, is_group_passed_on
+    plan = plan_with(lists)
+    plan.chmod(0o750)  # The group matters, since it has rights of its own.
+    os.chown(plan, *plan_ids)
+    os.chown(plan.parent, -1, parent_group)
+    plan.parent.chmod(0o2700 if is_group_passed_on else 0o700)
+    is_unlike_new = plan_ids != owner_and_group(pathlib.Path(tempfile.mkdtemp(dir=plan.parent)))
+
+    before = all_in(plan.parent)
+    if obstacle:
+        limit, place, owner = obstacle
+        with limit(plan.parent / place, owner):
+            deserves_advice = is_unlike_new and any(permissions(plan)[2:])
+            result = run(plan, ordinary=True)
+    else:
+        deserves_advice = is_unlike_new and lists is not None
+        result = run(plan)  # Only root can read another user's plan here.
+
+    assert result.returncode == (3 if obstacle or is_unlike_new else 0), (case, result)
+    assert result.returncode == 0 or all_in(plan.parent) == before, case
+    if "owner and group" in result.stderr:
+        assert deserves_advice, (case, result)
+    else:
+        # Where something else is wrong too, the message may give that cause instead.
+        assert obstacle or not deserves_advice, (case, result)
+
+
+users = {os.geteuid(), 1234} if os.geteuid() == 0 else {os.geteuid()}
+groups = {os.getegid(), other_group}
+for case in itertools.product(
+    kinds_of_list,
+    [None] + [(limit, place, owner) for limit, place, owner in obstacles if owner in (3, 5)],
+    itertools.product(users, groups),
+    groups,
+    [False, True],
+):
+    check_advice(*case)
