@@ -54,6 +54,8 @@ None.
 - Where no access list is involved, the new folder has the old one's mode less the umask, so a group
   can lose its right to write. A folder whose group has rights of its own is refused, unless a new
   folder would get that group.
+- A refusal advises on the owner and group only if the folder has a list, and its owner or group
+  isn't what a new folder would get. If something else is wrong too, it may not.
 - Root can replace a read-only folder. It stays read-only if an access list is involved.
 - A list that the folder inherited is carried over like any other, so a later change to its parent's
   default list doesn't reach it.

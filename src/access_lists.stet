@@ -3,7 +3,7 @@
 import file_details
 import io
 import system { Disk, FsError, OpenFile }
-import unix { Access, FileControl, FileInfo }
+import unix { Access, FileControl, FileInfo, Process }
 
 // The new folder might let in someone whom the old one shuts out.
 pub data NotCarriedOver {}
@@ -25,7 +25,7 @@ pub fn carry_over<E>(folder: Path, fill: fn() fails E) {
     Disk.open_to_change,
     FileControl.set_attribute,
     file_details.set_metadata,
-    passes_on_a_list,
+    trial_beside,
   ]
 
   if not io.exists(folder) { return fill() }
@@ -57,9 +57,18 @@ pub fn remove_empty_stage(folder: Path) {
   _ = FileControl.remove_folder_in(parent, stage_name(name.bytes))
 }
 
-// It's only for a message, so a folder that can't be read counts as having none.
-pub fn are_set_on(folder: Path) -> Bool {
-  has_lists(io.Folder.open_to_read(folder).handle) catch _ { false }
+// The folder has a list, and its owner or group isn't what a new folder would get. It's only for a
+// message, so it's false where that can't be found out.
+pub fn need_other_owner_or_group(folder: Path) -> Bool {
+  {
+    replaced = io.Folder.open_to_read(folder)
+    metadata = file_details.metadata_of(replaced)
+    has_lists(replaced.handle)
+      and (metadata.user != Process.user()
+        or metadata.group != file_details.metadata_of(trial_beside(folder)).group)
+  } catch _ {
+    false
+  }
 }
 
 // The folder is this user's own. Whether its mode binds them is for the system to say: it doesn't
@@ -71,14 +80,8 @@ fn holds_back_this_user(mode: Int, folder: Path) -> Bool {
 
 // The new folder, unless neither it nor the old one has a list.
 fn folder_needing_lists(folder: Path, replaced: OpenFile) -> OpenFile? {
-  name = folder.name() else fail FsError.invalid
-  parent = match Disk.open_to_change(:path(folder)) {
-    :ok(parent) => parent
-    :failed(reason) => fail reason
-  }
-
-  new = find_new_folder(parent, name.bytes) else {
-    if has_lists(replaced) or passes_on_a_list(parent, name.bytes) { fail NotCarriedOver {} }
+  new = find_new_folder(parent_of(folder), name_of(folder)) else {
+    if has_lists(replaced) or has_lists(trial_beside(folder)) { fail NotCarriedOver {} }
     return none
   }
 
@@ -102,15 +105,29 @@ fn open_in(folder: OpenFile, name: [u8]) -> OpenFile? {
   opened
 }
 
-// The limits don't let this program read the parent's list, so it makes a file there to find out.
-fn passes_on_a_list(parent: OpenFile, name: [u8]) -> Bool {
-  trial = match Disk.draft(parent, name, :nothing, 0o600) {
+// An empty file that's been made there and removed again. It shows which list and group the parent
+// passes on, since the limits don't let this program read the parent's own.
+fn trial_beside(folder: Path) -> OpenFile {
+  parent = parent_of(folder)
+  trial = match Disk.draft(parent, name_of(folder), :nothing, 0o600) {
     :ok(trial) => trial
     :failed(reason) => fail reason
   }
 
   if Disk.unlink(trial) is :failed(reason) { fail reason }
-  has_lists(trial)
+  trial
+}
+
+fn parent_of(folder: Path) -> OpenFile {
+  match Disk.open_to_change(:path(folder)) {
+    :ok(parent) => parent
+    :failed(reason) => fail reason
+  }
+}
+
+fn name_of(folder: Path) -> List<u8> {
+  name = folder.name() else fail FsError.invalid
+  copy name.bytes
 }
 
 fn has_lists(file: OpenFile) -> Bool {

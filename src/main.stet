@@ -126,7 +126,8 @@ fn save_plan(report: Report, old_plan: OldPlan, options: Options) {
       }
       io.Error(reason) => reason.unquoted()
       system.FsError(reason) => io.error(out.path(), reason).unquoted()
-      error.Error(reason) if reason.cause is :denied and access_lists.are_set_on(out.path()) => {
+      error.Error(reason)
+          if reason.cause is :denied and access_lists.need_other_owner_or_group(out.path()) => {
         advice = "To carry its access list over, it needs the owner and group of a new folder"
         "{out.text()}: {reason}. {advice}"
       }
