@@ -62,8 +62,8 @@ None.
 - Lists can't be carried over if the folder's name is over 238 bytes, or if a killed run's
   `.partial-tree-of-NAME` beside it has been opened to other users. Then the run exits with 3 if the
   folder has a list, or its parent would give it one.
-- If the parent's default list doesn't let an owner read, a run exits with 3. If the folder's name is
-  also over 238 bytes, it leaves an empty hidden folder that has to be removed by hand.
+- If the parent's default list doesn't let an owner read, an ordinary user's run exits with 3. If
+  the folder's name is also over 238 bytes, it leaves an empty hidden folder, to be removed by hand.
 - An earlier plan is known by its files' names and the table's first line. A job's file has to be
   for a job that the table names, and a group's file has to list only such jobs. Missing job and
   group files don't matter. A group file added by hand counts as an edit if it lists only the plan's

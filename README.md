@@ -254,6 +254,9 @@ These are only tested:
   fewer, where 15 would do.
 - That a folder's access lists are carried over, and that replacing it lets nobody new in. For
   generated lists and modes on a real disk, each user's rights are worked out before and after.
+- That a run that's denied by a mode or a list leaves nothing beside the folder, and doesn't wrongly
+  blame its owner or group. Lists are tried on a real disk. If root runs the tests, they drop its
+  privileges, and a read-only `jobs` is only tried without a list.
 - That a crash, a failing disk or a second run leaves the old plan or the new one.
 - Size. 50 axes of 10 values take about a second, and 30 axes of 30 values about 13 seconds.
   Thousands of tangled forbidden pairs can take minutes, since each pair may need a long search.

@@ -1,4 +1,6 @@
 // These tests run the real main on a simulated machine.
+import file_details
+import io
 import server/scenarios {
   CommandResult, check_all_or_nothing, check_concurrent, main_host, read_file, remove_file,
   run_command, write_file,
@@ -955,5 +957,80 @@ test "a table that lacks a plan's first line can't be kept" with scenarios {
     write_old_job("job-001", 1, "os=linux cc=gcc")
     write_file("old/coverage.csv", text)
     expect_blamed("old/coverage.csv")
+  })
+}
+
+const two_by_two = "axis os: linux, macos\naxis db: pg, mysql\n"
+
+const two_by_two_summary = """
+  job      group  time  os     db
+  job-001      1    0s  linux  pg
+  job-002      1    0s  linux  mysql
+  job-003      1    0s  macos  pg
+  job-004      1    0s  macos  mysql
+
+  group  jobs  time
+  1         4    0s
+
+  4 jobs cover 4 of 4 permitted pairs.
+
+  """
+
+const two_by_two_spread = """
+  job      group  time  os     db
+  job-001      2    0s  linux  pg
+  job-002      2    0s  linux  mysql
+  job-003      1    0s  macos  pg
+  job-004      1    0s  macos  mysql
+
+  group  jobs  time
+  1         2    0s
+  2         2    0s
+
+  4 jobs cover 4 of 4 permitted pairs.
+  Kept 4, added 0, dropped 0, moved 2.
+
+  """
+
+fn names_here() -> List<Text> { main_host().run_function(() => io.list_names(".")) }
+
+test "a run leaves nothing beside the folder, whether or not it's refused" with scenarios {
+  with_matrix(two_by_two, () => {
+    names = (names_here() + ["out"]).sorted()
+    expect summary_of("m out") == two_by_two_summary
+    expect names_here() == names
+
+    renamed = run_command("m out --keep out --rename os=db")
+    expect renamed.exit_code == 2 and renamed.stdout == "" and renamed.stderr.contains("os=db")
+    expect names_here() == names
+
+    expect summary_of("m out -m 2 --keep out") == two_by_two_spread
+    expect names_here() == names
+
+    write_file("out/notes.txt", "mine\n")
+    expect run_command("m out") == not_replaced("notes.txt")
+    expect run_command("m nowhere/out") == refusal(3, "nowhere/out: no such file or folder")
+    expect names_here() == names
+  })
+}
+
+// The simulated disk has no access lists, so test/access.py has the cases with those.
+test "an ordinary user's plan is refused while a folder of it is read-only" with scenarios {
+  frozen = each("out", "out/jobs", "out/groups")
+  command = each("m out -m 2", "m out -m 2 --keep out")
+  folder = Path.inside(".", frozen) else panic("it's a relative path")
+  with_matrix(two_by_two, () => {
+    main_host().edit_disk(disk => { disk.user = 1000 })
+    expect run_command("m out").exit_code == 0
+    names = names_here()
+    plan = files_in("out")
+
+    main_host().run_function(() => file_details.chmod(folder, 0o555))
+    expect run_command(command) == refusal(3, "out: access is denied")
+    expect names_here() == names and files_in("out") == plan
+
+    main_host().run_function(() => file_details.chmod(folder, 0o755))
+    expect run_command(command).exit_code == 0
+    expect names_here() == names and files_in("out").has("out/groups/group-2.txt")
   })
 }
