@@ -1,9 +1,7 @@
 // These tests run the real main on a simulated machine. Those of a single topic are in the files
 // main_TOPIC.tests, which share the `pub` helpers here.
-import server/scenarios {
-  CommandResult, main_host, read_file, remove_file, run_command, write_file,
-}
-import ./samples { Sample }
+import server/scenarios { CommandResult, main_host, read_file, run_command, write_file }
+import ./samples
 
 pub const small = "axis os: linux, windows\naxis cc: gcc, msvc\nforbid os=linux cc=msvc\n"
 
@@ -100,41 +98,6 @@ const timed_summary = """
 
   """
 
-test "the summary shows the jobs, the groups and the unplaced pairs" with scenarios {
-  with_matrix(timed, () => {
-    expect run_command("m out --machines 2") == CommandResult { stdout: timed_summary }
-  })
-}
-
-test "a mistake is reported with its line" with scenarios {
-  with_matrix("{small}forbid os=bsd cc=gcc", () => {
-    expect run_command("m out") == refusal(1, "m:4: os has no value 'bsd'")
-  })
-}
-
-test "fewer than two axes are refused" with scenarios {
-  with_matrix(each("", "axis os: linux, windows"), () => {
-    expect run_command("m out") == refusal(1, "m: it takes at least two axes to make a pair")
-  })
-}
-
-test "a missing file or a wrong command line exits with 2" with scenarios {
-  with_matrix(small, () => {
-    expect run_command("x out") == refusal(2, "x: no such file or folder")
-    expect run_command(
-      each("", "m", "m out -m 0", "m out -m 10001", "m out --max-backtracks -1")
-    ).exit_code == 2
-  })
-}
-
-test "a matrix with no job is refused" with scenarios {
-  with_matrix(samples.seating(4, 3), () => {
-    expect run_command("m out") == refusal(1, "m: the forbidden pairs rule out every job")
-    expect run_command("m out --max-backtracks 1")
-      == refusal(1, "m: the search for a first job gave up: try a larger --max-backtracks")
-  })
-}
-
 // The only job has `ok` on every axis. With the values in this order and no backtracking, the
 // search for a first job finds it, and the search for each of its pairs goes astray.
 const one_lucky_job = """
@@ -152,12 +115,60 @@ const one_lucky_job = """
   forbid x2=ok y2=a,b,c
   """
 
+// --- Plans ---
+
+test "the summary shows the jobs, the groups and the unplaced pairs" with scenarios {
+  with_matrix(timed, () => {
+    expect run_command("m out --machines 2") == CommandResult { stdout: timed_summary }
+  })
+}
+
 test "a plan has a job, even if the search gives up on every pair" with scenarios {
   with_matrix(one_lucky_job, () => {
     run = run_command("m out --max-backtracks 0")
     expect run.exit_code == 0
     expect run.stdout.lines().last() == "1 job covers 15 of 195 permitted pairs."
     expect read_file("out/groups/group-1.txt") == "job-001\n"
+  })
+}
+
+test "unplaced pairs exit with 0, and a higher limit settles those given up" with scenarios {
+  with_matrix(samples.crowded(), () => {
+    (options, status) = each(("--max-backtracks 3", "gave-up"), ("", "impossible"))
+    expect run_command("m out {options}").exit_code == 0
+    expect read_file("out/coverage.csv") is some(table)
+      and table.contains("\ng0=s0,room=small,{status},\n")
+  })
+}
+
+// --- Refusals ---
+
+test "a missing file or a wrong command line exits with 2" with scenarios {
+  with_matrix(small, () => {
+    expect run_command("x out") == refusal(2, "x: no such file or folder")
+    expect run_command(
+      each("", "m", "m out -m 0", "m out -m 10001", "m out --max-backtracks -1")
+    ).exit_code == 2
+  })
+}
+
+test "a mistake is reported with its line" with scenarios {
+  with_matrix("{small}forbid os=bsd cc=gcc", () => {
+    expect run_command("m out") == refusal(1, "m:4: os has no value 'bsd'")
+  })
+}
+
+test "fewer than two axes are refused" with scenarios {
+  with_matrix(each("", "axis os: linux, windows"), () => {
+    expect run_command("m out") == refusal(1, "m: it takes at least two axes to make a pair")
+  })
+}
+
+test "a matrix with no job is refused" with scenarios {
+  with_matrix(samples.seating(4, 3), () => {
+    expect run_command("m out") == refusal(1, "m: the forbidden pairs rule out every job")
+    expect run_command("m out --max-backtracks 1")
+      == refusal(1, "m: the search for a first job gave up: try a larger --max-backtracks")
   })
 }
 
@@ -174,69 +185,5 @@ test "a required job whose search gives up is refused" with scenarios {
       == refusal(1, "m:1: the forbidden pairs rule out every job with room=small")
     expect run_command("m out --max-backtracks 3")
       == refusal(1, "m:1: the search for this job gave up: try a larger --max-backtracks")
-  })
-}
-
-test "unplaced pairs exit with 0, and a higher limit settles those given up" with scenarios {
-  with_matrix(samples.crowded(), () => {
-    (options, status) = each(("--max-backtracks 3", "gave-up"), ("", "impossible"))
-    expect run_command("m out {options}").exit_code == 0
-    expect read_file("out/coverage.csv") is some(table)
-      and table.contains("\ng0=s0,room=small,{status},\n")
-  })
-}
-
-fn write_crlf_plan() {
-  expect run_command("m out -m 4").exit_code == 0
-  write_file("out/last-job.txt", "job-009\n")
-  for file in small_plan + ["coverage.csv", "last-job.txt"] { write_with_crlf("out/{file}") }
-}
-
-test "a plan with CR LF is replaced" with scenarios {
-  with_matrix(small, () => {
-    write_crlf_plan()
-    expect summary_of("m out") == summary_of("m fresh")
-    expect read_file("out/coverage.csv") == read_file("fresh/coverage.csv")
-  })
-}
-
-test "a plan with CR LF is kept, and written with LF" with scenarios {
-  out = each("out", "next")
-  with_matrix(small, () => {
-    write_crlf_plan()
-    write_file("m", small.replace("gcc", "clang"))
-    expect summary_of("m {out} -m 4 --keep out").ends_with("Kept 1, added 2, dropped 2, moved 0.\n")
-    expect read_file("{out}/last-job.txt") == "job-011\n"
-  })
-}
-
-test "whichever of a plan's files have CR LF, a run does just what it does with LF" (
-  before: Sample,
-  after: Sample,
-  has_crlf: [Bool; 7],
-  is_kept: Bool,
-  has_own_file: Bool,
-) with scenarios {
-  if not before.has_plan() { return }
-  command = if is_kept { "n out -m 2 --keep out" } else { "n out -m 2" }
-  with_matrix(before.file(), () => {
-    expect run_command("m out -m 3").exit_code == 0
-    expect run_command("m out -m 3 --keep out").exit_code == 0
-    if has_own_file { write_file("out/groups/group-9.txt", "job-001\nmine\n") }
-    write_file("n", after.file())
-    plan = files_in("out")
-    expect plan.has("out/coverage.csv")
-    with_lf = run_command(command)
-    written = files_in("out")
-
-    for path, _ in written { remove_file(path) }
-    for at, path in plan.keys().sorted() {
-      write_file(path, plan[path])
-      if has_crlf[at % 7] { write_with_crlf(path) }
-    }
-
-    checked_out = files_in("out")
-    expect run_command(command) == with_lf
-    expect files_in("out") == if with_lf.exit_code == 0 { written } else { checked_out }
   })
 }
