@@ -123,6 +123,59 @@ test "the summary shows the jobs, the groups and the unplaced pairs" with scenar
   })
 }
 
+test "lines come in any order, and a # inside a word starts no comment" with scenarios {
+  text = """
+    # Lines may come in any order.
+    time os=windows 1h  # slow
+    forbid os=linux lang=c#
+    forbid os=windows libc=musl
+    require lang=c#
+
+    axis os: linux, windows
+    axis lang: c, c#
+    axis libc: musl, native
+    time 4m30s
+    time libc=musl 45s
+
+    """
+  with_matrix(text, () => {
+    expect summary_of("m plan --machines 2") == """
+      job      group     time  os       lang  libc
+      job-001      1  1h4m30s  windows  c#    native  (required)
+      job-002      1    5m15s  linux    c     musl
+      job-003      2    4m30s  linux    c     native
+      job-004      2  1h4m30s  windows  c     native
+
+      group  jobs     time
+      1         2  1h9m45s
+      2         2     1h9m
+
+      couldn't place:
+      lang=c#  libc=musl  every job with both has a forbidden pair
+
+      4 jobs cover 9 of 10 permitted pairs.
+
+      """
+  })
+}
+
+test "spare machines are listed with no jobs" with scenarios {
+  with_matrix("axis os: linux\naxis db: pg\ntime 90s\n", () => {
+    expect summary_of("m plan -m 3") == """
+      job      group   time  os     db
+      job-001      1  1m30s  linux  pg
+
+      group  jobs   time
+      1         1  1m30s
+      2         0     0s
+      3         0     0s
+
+      1 job covers 1 of 1 permitted pair.
+
+      """
+  })
+}
+
 test "a plan has a job, even if the search gives up on every pair" with scenarios {
   with_matrix(one_lucky_job, () => {
     run = run_command("m out --max-backtracks 0")
@@ -158,6 +211,13 @@ test "a mistake is reported with its line" with scenarios {
   })
 }
 
+test "a blank line counts toward a mistake's line, and nothing is written" with scenarios {
+  with_matrix("{two_by_two}\nforbid os=macos db=mysq\n", () => {
+    expect run_command("m plan") == refusal(1, "m:4: db has no value 'mysq'")
+    expect files_in("plan").is_empty()
+  })
+}
+
 test "fewer than two axes are refused" with scenarios {
   with_matrix(each("", "axis os: linux, windows"), () => {
     expect run_command("m out") == refusal(1, "m: it takes at least two axes to make a pair")
@@ -172,10 +232,45 @@ test "a matrix with no job is refused" with scenarios {
   })
 }
 
+test "with no backtracks, the first dead end stops the search for a first job" with scenarios {
+  text = """
+    axis a: x, y
+    axis b: x, y
+    axis c: x, y
+    forbid a=x b=x
+    forbid a=y b=y
+    forbid a=x c=x
+    forbid a=y c=y
+    forbid b=x c=x
+    forbid b=y c=y
+    """
+  with_matrix(text, () => {
+    expect run_command("m plan --max-backtracks 0")
+      == refusal(1, "m: the search for a first job gave up: try a larger --max-backtracks")
+    expect files_in("plan").is_empty()
+  })
+}
+
 test "a required job that can't be built is refused, with the choices to blame" with scenarios {
   with_matrix("{small}axis db: pg, my\nrequire cc=msvc db=pg os=linux", () => {
     expect run_command("m out")
       == refusal(1, "m:5: the forbidden pairs rule out every job with os=linux and cc=msvc")
+  })
+}
+
+test "a required job is refused if its choices leave nothing for another axis" with scenarios {
+  text = """
+    axis os: linux, windows
+    axis cc: gcc, msvc
+    axis libc: musl, native
+    forbid os=linux cc=msvc
+    forbid os=windows libc=musl
+    require cc=msvc libc=musl
+    """
+  with_matrix(text, () => {
+    expect run_command("m plan")
+      == refusal(1, "m:6: the forbidden pairs rule out every job with cc=msvc and libc=musl")
+    expect files_in("plan").is_empty()
   })
 }
 

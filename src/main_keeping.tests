@@ -3,8 +3,8 @@ import server/scenarios {
   check_all_or_nothing, check_concurrent, read_file, remove_file, run_command, write_file,
 }
 import ./main {
-  job_json, not_last_jobs, refusal, small, summary_of, two_by_two, with_matrix, write_old_job,
-  write_with_crlf,
+  files_in, job_json, not_last_jobs, refusal, small, summary_of, two_by_two, with_matrix,
+  write_old_job, write_with_crlf,
 }
 
 // Keeping `old` is refused with a message about this file, and nothing is written.
@@ -256,6 +256,43 @@ test "numbers go on from the highest name in the table's last column" with scena
   })
 }
 
+test "a table with its names in quotes can be kept, but not replaced" with scenarios {
+  table = """
+    first,second,status,jobs
+    os=linux,db=pg,covered,"job-001"
+    os=linux,db=mysql,covered,"job-002"
+    os=macos,db=pg,covered,"job-003"
+    os=macos,db=mysql,covered,"job-009"
+
+    """
+  with_matrix(two_by_two, () => {
+    write_old_job("job-001", 1, "os=linux db=pg")
+    write_old_job("job-002", 1, "os=linux db=mysql")
+    write_old_job("job-003", 1, "os=macos db=pg")
+    write_file("old/coverage.csv", table)
+    old_files = files_in("old")
+    expect summary_of("m plan --keep old") == """
+      job      group  time  os     db
+      job-001      1    0s  linux  pg
+      job-002      1    0s  linux  mysql
+      job-003      1    0s  macos  pg
+      job-010      1    0s  macos  mysql
+
+      group  jobs  time
+      1         4    0s
+
+      4 jobs cover 4 of 4 permitted pairs.
+      Kept 3, added 1, dropped 0, moved 0.
+
+      """
+    expect run_command("m old") == refusal(
+      3,
+      "old wasn't replaced, because it holds jobs/job-001.json, which isn't part of a plan",
+    )
+    expect files_in("old") == old_files
+  })
+}
+
 test "running out of numbers is refused" with scenarios {
   with_matrix(small, () => {
     write_old_job("job-{Int.max_value() - 1}", 1, "os=linux cc=gcc")
@@ -300,6 +337,17 @@ test "a job whose name the command wouldn't write is refused" with scenarios {
     write_old_job("job-001", 1, "os=linux cc=gcc")
     write_old_job(name, 1, "os=windows cc=gcc")
     expect_blamed("old/jobs/{name}.json")
+  })
+}
+
+test "a job called job-1 can't be kept, but can be replaced if the table names it" with scenarios {
+  name = each("job-1", "job-0001", "job-000", "job-9223372036854775808")
+  with_matrix(small, () => {
+    write_old_job(name, 1, "os=linux cc=gcc")
+    write_file("old/coverage.csv", "first,second,status,jobs\nos=linux,cc=gcc,covered,{name}\n")
+    expect_blamed("old/jobs/{name}.json")
+    expect summary_of("m old") == summary_of("m fresh")
+    expect read_file("old/jobs/{name}.json") is none
   })
 }
 

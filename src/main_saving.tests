@@ -176,6 +176,15 @@ test "the matrix can't be overwritten" with scenarios {
   })
 }
 
+test "a folder that holds only the matrix isn't replaced" with scenarios {
+  with_matrix(two_by_two, () => {
+    write_file("plan/m", two_by_two)
+    expect run_command("plan/m plan")
+      == refusal(3, "plan wasn't replaced, because the matrix is there")
+    expect files_in("plan").keys() == ["plan/m"] and read_file("plan/m") == two_by_two
+  })
+}
+
 // --- What a refused run leaves ---
 
 test "a refused matrix leaves the earlier plan" with scenarios {
