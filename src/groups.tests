@@ -1,4 +1,39 @@
-type FewMachines = Int where 1 <= it <= 6
+import ./samples { FewMachines, ShortTime }
+
+fn numbers_for(times: [Seconds], machines: MachineCount, homes: [GroupNumber]) -> List<Int> {
+  numbers(balance(times, machines, homes), times)
+}
+
+// A slow model of how jobs are grouped. Those with no group go, longest first, to the lightest: the
+// one with the least time, and then the fewest jobs. Then, while some group takes longer than the
+// lightest would with one of its jobs, the slowest such group gives up its longest such job. Other
+// ties go to the lowest number. `seats` has each job's group, or 0 if it has none yet.
+data Model { times: List<Int>, seats: List<Int>, machines: Int }
+
+fn Model.groups(self) -> List<Int> { List.filled_by(@machines, index => index + 1) }
+
+fn Model.longest_first(self, group: Int) -> List<Int> {
+  List
+    .filled_by(@seats.size, job => job)
+    .filter(job => @seats[job] == group)
+    .sorted_by(job => (-@times[job], job))
+}
+
+fn Model.time(self, group: Int) -> Int { @longest_first(group).sum(job => @times[job]) }
+
+fn Model.lightest(self) -> Int {
+  @groups().sorted_by(group => (@time(group), @longest_first(group).size, group))[0]
+}
+
+fn Model.next_to_move(self) -> Int? {
+  for group in @groups().sorted_by(group => (-@time(group), group)) {
+    for job in @longest_first(group) {
+      if @time(group) > @time(@lightest()) + @times[job] { return job }
+    }
+  }
+
+  none
+}
 
 test "a long job gets a machine to itself" {
   expect balance([10, 20, 60, 30], 2)
@@ -29,10 +64,6 @@ test "each job runs once, and wouldn't finish sooner elsewhere" (
   }
 }
 
-fn numbers_for(times: [Seconds], machines: MachineCount, homes: [GroupNumber]) -> List<Int> {
-  numbers(balance(times, machines, homes), times)
-}
-
 test "jobs stay in groups that are balanced, though a fresh share would differ" {
   expect numbers_for([10, 20, 60, 30], 2, [1, 1, 2, 1]) == [1, 1, 2, 1]
 }
@@ -49,37 +80,6 @@ test "jobs count as a second each only if none has a time" {
   expect numbers_for([0, 0, 0, 0], 2, [1, 1, 1, 1]) == [2, 2, 1, 1]
   expect numbers_for([0, 0, 0, 9], 2, [1, 1, 1, 1]) == [2, 2, 2, 1]
 }
-
-// A slow model, from the ticket's words. `seats` has each job's group, or 0 if it has none yet.
-data Model { times: List<Int>, seats: List<Int>, machines: Int }
-
-fn Model.groups(self) -> List<Int> { List.filled_by(@machines, index => index + 1) }
-
-fn Model.longest_first(self, group: Int) -> List<Int> {
-  List
-    .filled_by(@seats.size, job => job)
-    .filter(job => @seats[job] == group)
-    .sorted_by(job => (-@times[job], job))
-}
-
-fn Model.time(self, group: Int) -> Int { @longest_first(group).sum(job => @times[job]) }
-
-fn Model.lightest(self) -> Int {
-  @groups().sorted_by(group => (@time(group), @longest_first(group).size, group))[0]
-}
-
-fn Model.next_to_move(self) -> Int? {
-  for group in @groups().sorted_by(group => (-@time(group), group)) {
-    for job in @longest_first(group) {
-      if @time(group) > @time(@lightest()) + @times[job] { return job }
-    }
-  }
-
-  none
-}
-
-// Short times make for many ties.
-type ShortTime = Int where 0 <= it <= 5
 
 test "kept and new jobs get the groups that a slow model gives" (
   kept: List<(ShortTime, FewMachines)>,

@@ -37,7 +37,7 @@ test "the table lists each permitted pair once, and tells the truth" (
 // Three guests, a1 to a3, need three different seats, and the room a0=v1 has only two. Generated
 // samples are seldom so tangled that a pair is given up.
 fn tangled() -> Sample {
-  var bans = List<((samples.Few, samples.Few), (samples.Few, samples.Few))>()
+  var bans = List<((samples.Pick, samples.Pick), (samples.Pick, samples.Pick))>()
   for guest in 1..=3 {
     bans.push(((0, 1), (guest, 2)))
     for other in 1..guest {

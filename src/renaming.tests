@@ -76,13 +76,13 @@ test "a rename onto an axis that stays is made if no job has both" {
     == old_plan(["host=gcc", "host=clang"])
 }
 
-type Few = Int where 0 <= it <= 3
+type OneOfFour = Int where 0 <= it <= 3
 
 // Swaps, chains and reused names, among so few axes and values that they often clash.
 data Tangle {
-  axes: [[Few; 2]?; 4],  // by axis, its values in the matrix
-  jobs: [[Few?; 4]; 2],  // by job and axis
-  targets: [Few?; 4],    // by axis, what it's renamed to
+  axes: [[OneOfFour; 2]?; 4],  // by axis, its values in the matrix
+  jobs: [[OneOfFour?; 4]; 2],  // by job and axis
+  targets: [OneOfFour?; 4],    // by axis, what it's renamed to
 }
 
 fn Tangle.matrix(self) -> Matrix {

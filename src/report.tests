@@ -1,14 +1,11 @@
 import time
 import ./old_plans { old_plan }
-import ./parser
-import ./planner
-import ./samples { Sample, any_has_all }
+import ./pipeline { jobs_in, labels_of, report_for }
+import ./samples { FewMachines, Sample, any_has_all }
 
-type FewMachines = Int where 1 <= it <= 5
-
-fn report_for(text: Str, max_backtracks: Size = 1000, machines: MachineCount = 2) -> Report {
-  matrix = parser.parse(text)
-  Report.new(matrix, planner.plan(matrix, max_backtracks), machines)
+fn Report.file(self, name: Str) -> Text {
+  file = @files().first_where(file => file.name == name) else panic("no such file")
+  file.contents
 }
 
 test "times are short" {
@@ -38,17 +35,6 @@ test "one job and one pair are singular" {
   expect report_for(samples.uniform(2, 1))
     .summary()
     .ends_with("\n\n1 job covers 1 of 1 permitted pair.\n")
-}
-
-fn Report.file(self, name: Str) -> Text {
-  file = @files().first_where(file => file.name == name) else panic("no such file")
-  file.contents
-}
-
-fn Report.job_files(self) -> List<JobFile> {
-  @files()
-    .filter(file => file.name.starts_with("jobs/"))
-    .map(file => json.decode<JobFile>(file.contents))
 }
 
 test "there's a file for each job and each group, and the table" {
@@ -92,8 +78,8 @@ test "the table says why a pair is unplaced" {
 test "the files, read back, keep every rule" (sample: Sample) {
   if not sample.has_plan() { return }
   report = report_for("{sample.file()}time 1m\ntime a0=v0 7m")
-  job_files = report.job_files()
-  jobs = job_files.map(file => file.choices.map((axis, value) => "{axis}={value}"))
+  job_files = jobs_in(report.files())
+  jobs = job_files.map(file => labels_of(file))
   possible = sample.possible_jobs()
   pairs = sample.permitted_pairs()
 
@@ -141,7 +127,7 @@ test "the summary says just what the files say" (
     return
   }
 
-  jobs = report.job_files()
+  jobs = jobs_in(report.files())
   axes = List.filled_by(sample.axes().size, axis => "a{axis}")
   var lines: List<Text> = ["job group time {axes.join(" ")}"]
   for job in jobs {
@@ -176,14 +162,9 @@ test "the summary says just what the files say" (
   expect report.files().size == 1 + jobs.size + machines
 }
 
-fn kept_report(text: Str, old_jobs: [Text], first_number: Int = 1) -> Report {
-  matrix = parser.parse(text)
-  Report.new(matrix, planner.plan(matrix, 1000, old_plan(old_jobs, first_number)), 2)
-}
-
 test "new jobs are numbered on from a dropped one, and the summary says what changed" {
   old_jobs: List<Text> = ["a0=v1 a1=v1", "a0=v1 a1=v1", "a0=v9 a1=v1"]
-  report = kept_report(samples.uniform(2, 2), old_jobs, first_number: 998)
+  report = report_for(samples.uniform(2, 2), keep: old_plan(old_jobs, first_number: 998))
   expect report.file("last-job.txt") == "job-1003\n"
   expect report.file("groups/group-1.txt") == "job-998\njob-1002\n"
   expect report.summary() == """
@@ -208,12 +189,12 @@ test "new jobs are numbered on from a dropped one, and the summary says what cha
 }
 
 test "the last name is saved even if its job was dropped" {
-  report = kept_report(samples.uniform(2, 1), ["a0=v0 a1=v0", "a0=v1 a1=v0"])
+  report = report_for(samples.uniform(2, 1), keep: old_plan(["a0=v0 a1=v0", "a0=v1 a1=v0"]))
   expect report.file("last-job.txt") == "job-002\n"
 }
 
 test "a plan that keeps none of the old jobs still takes none of their names" {
-  report = kept_report(samples.uniform(2, 1), ["x=1 y=1"])
+  report = report_for(samples.uniform(2, 1), keep: old_plan(["x=1 y=1"]))
   expect report.file("groups/group-1.txt") == "job-002\n"
   expect report.summary().ends_with("\nKept 0, added 1, dropped 1, moved 0.\n")
 }

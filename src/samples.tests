@@ -1,14 +1,20 @@
 // Small generated matrices, and slow, obvious answers about them that use none of the program's
 // code. A job here is a list of labels, such as ["a0=v1", "a1=v0"].
 
-pub type Few = Int where 0 <= it <= 59
-type Shape = List<Few> where 2 <= it.size <= 5
+pub type FewMachines = Int where 1 <= it <= 6
+
+// Short times make for many ties.
+pub type ShortTime = Int where 0 <= it <= 5
+
+// It's taken modulo the number of axes or values, so that any will do.
+pub type Pick = Int where 0 <= it <= 59
+
+type Shape = List<Pick> where 2 <= it.size <= 5
 
 // a value for each axis, or none to leave it open
-type Demands = List<[Few?; 5]> where it.size <= 3
+type Demands = List<[Pick?; 5]> where it.size <= 3
 
-// The numbers are taken modulo the number of axes or values, so that any of them will do.
-pub data Sample { shape: Shape, bans: List<((Few, Few), (Few, Few))>, demands: Demands }
+pub data Sample { shape: Shape, bans: List<((Pick, Pick), (Pick, Pick))>, demands: Demands }
 
 // The labels on each axis.
 pub fn Sample.axes(self) -> List<List<Text>> {

@@ -1,16 +1,15 @@
 // Chains of kept plans. Each is read back from the files of the one before, and its own files are
 // compared with trying every combination.
 import system { FakeDisk }
-import ./parser
-import ./planner
+import ./input { read_plan }
+import ./keeping { OldPlan }
+import ./pipeline { jobs_in, labels_of, report_for }
 import ./renaming { Rename }
-import ./report { File, Report }
-import ./samples { Sample, any_has_all }
+import ./report { File, JobFile, Report }
+import ./samples { FewMachines, Sample, ShortTime, any_has_all }
 
 with Fs, Disk, FileInfo, FileControl = FakeDisk.new()
 
-type FewMachines = Int where 1 <= it <= 4
-type ShortTime = Int where 0 <= it <= 3
 type Runs = List<Run> where 2 <= it.size <= 5
 
 data Run { sample: Sample, lengths: [ShortTime; 2], machines: FewMachines, is_patient: Bool }
@@ -18,10 +17,8 @@ data Run { sample: Sample, lengths: [ShortTime; 2], machines: FewMachines, is_pa
 // The renames are made in the matrix too.
 fn Run.report(self, old_plan: OldPlan, renames: [Rename] = []) -> Report {
   times = "time a0=v0 {@lengths[0]}s\ntime a1=v0 {@lengths[1]}s"
-  matrix = parser.parse(with_names(@sample.file() + times, renames))
-  renamed = renaming.follow(renames, matrix, old_plan)
-  plan = planner.plan(matrix, if @is_patient { 1000 } else { 0 }, renamed)
-  Report.new(matrix, plan, @machines)
+  text = with_names(@sample.file() + times, renames)
+  report_for(text, if @is_patient { 1000 } else { 0 }, @machines, old_plan, renames)
 }
 
 fn with_names(text: Str, renames: [Rename]) -> Text {
@@ -35,14 +32,6 @@ fn read_back(files: [File]) -> OldPlan {
   for file in files { Fs.files["old/{file.name}"] = copy file.contents.bytes }
   read_plan("old")
 }
-
-fn jobs_in(files: [File]) -> List<JobFile> {
-  files
-    .filter(file => file.name.starts_with("jobs/"))
-    .map(file => json.decode<JobFile>(file.contents))
-}
-
-fn labels_of(job: JobFile) -> List<Text> { job.choices.map((axis, value) => "{axis}={value}") }
 
 // The job's labels on the sample's axes.
 fn remains_of(job: JobFile, sample: Sample) -> List<Text> {
