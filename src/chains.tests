@@ -3,9 +3,10 @@
 import system { FakeDisk }
 import ./input { read_plan }
 import ./keeping { OldPlan }
+import ./layout { JobFile }
 import ./pipeline { jobs_in, labels_of, report_for }
 import ./renaming { Rename }
-import ./report { File, JobFile, Report }
+import ./report { File, Report }
 import ./samples { FewMachines, Sample, ShortTime, any_has_all }
 
 with Fs, Disk, FileInfo, FileControl = FakeDisk.new()

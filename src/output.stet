@@ -5,8 +5,8 @@ import file_trees
 import io
 import system
 import ./access_lists
-import ./old_table
-import ./report { File, coverage_file, last_job_file }
+import ./layout { groups_folder, is_plan_file, is_plan_folder, jobs_folder, last_job_file }
+import ./report { File }
 
 // The folder has something that this program didn't write.
 pub data ForeignEntry { name: Text }
@@ -60,7 +60,7 @@ fn check_replaceable(folder: Path) {
     io.exists(folder) returned false or any io.walk(walked, _, _) returned entries {
       identical(walked, folder)
         and (entries.is_empty()
-          or (old_table.has_header(folder) returned true
+          or (layout.has_header(folder) returned true
             and check_against_table(folder, entries) returned _))
         and every entry in entries {
           (entry.stat.kind is :folder and is_plan_folder(entry.name))
@@ -83,18 +83,22 @@ fn check_replaceable(folder: Path) {
 
   // Anyone might use these names, so it's the table's first line that shows whose they are.
   first = entries.first() else return
-  if not old_table.has_header(folder) { fail ForeignEntry { name: first.name } }
+  if not layout.has_header(folder) { fail ForeignEntry { name: first.name } }
   check_against_table(folder, entries)
 }
 
 // A plan's table names every one of its jobs, and its groups list nothing else. The last job may
 // have been dropped, so that file only has to hold a name.
 fn check_against_table(folder: Path, entries: [io.WalkEntry]) {
-  jobs = old_table.job_names(folder)
+  jobs = layout.words_in_table(folder)
   for entry in entries {
     is_ours = match entry.name.cut('/') {
-      ("jobs", some(file)) => jobs.has(file.trim_suffix(".json").bytes)
-      ("groups", some(file)) => lists_only("{folder}/groups/{file}", jobs)
+      (parent, some(file)) if parent == jobs_folder => {
+        layout.job_of_file(file) is some(job) and jobs.has(job.bytes)
+      }
+      (parent, some(file)) if parent == groups_folder => {
+        lists_only("{layout.groups_folder_in(folder)}/{file}", jobs)
+      }
       (name, none) if name == last_job_file => names_a_job("{folder}/{last_job_file}")
       else => true
     }
@@ -111,18 +115,5 @@ fn lists_only(group: Path, jobs: Set<List<u8>>) -> Bool {
 
 fn names_a_job(last_job: Path) -> Bool {
   contents = io.read(last_job) catch io.Error { reason: :missing, .. } { return true }
-  report.last_job_number(contents) is not none
-}
-
-fn is_plan_folder(name: Str) -> Bool { name is "jobs" | "groups" }
-
-fn is_plan_file(name: Str) -> Bool {
-  name == coverage_file
-    or name == last_job_file
-    or is_numbered(name, "jobs/job-", ".json")
-    or is_numbered(name, "groups/group-", ".txt")
-}
-
-fn is_numbered(name: Str, prefix: Str, suffix: Str) -> Bool {
-  name.strip_prefix(prefix)?.strip_suffix(suffix)?.to_u64() is not none
+  layout.last_job_number(contents) is not none
 }

@@ -3,10 +3,11 @@
 import json
 import ./groups { MachineCount }
 import ./keeping { OldPlan }
+import ./layout { JobFile }
 import ./parser
 import ./planner
 import ./renaming { Rename }
-import ./report { File, JobFile, Report }
+import ./report { File, Report }
 
 pub fn report_for(
   text: Str,

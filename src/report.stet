@@ -1,9 +1,10 @@
 // Turns a finished plan into a summary for people and files for programs.
 import csv
-import json { Json }
+import json
 import unicode { Align }
 import ./groups { Group, MachineCount }
-import ./keeping { History, JobNumber }
+import ./keeping { History }
+import ./layout { JobFile, coverage_file, coverage_header, is_name_for, job_name, last_job_file }
 import ./matrix { Job, Matrix, Requirement, Seconds, has_no_repeats }
 import ./placements { Row }
 import ./planner { Plan }
@@ -78,14 +79,6 @@ spec fn is_first_to_meet(requirement: Requirement, jobs: [Job], at: Int) -> Bool
 
 pub data File { name: Text, contents: Text }
 
-pub data JobFile { name: Text, required: Bool, group: Int, seconds: Int, choices: Map<Text, Text> }
-
-pub JobFile is Json
-
-pub const coverage_file = "coverage.csv"
-pub const coverage_header = "first,second,status,jobs\n"
-pub const last_job_file = "last-job.txt"
-
 pub fn Report.new(take matrix: Matrix, plan: Plan, machines: MachineCount) -> Report {
   proved require plan.is_for(matrix)
   claim identical(result.matrix, old matrix) and result.groups.size == machines
@@ -120,28 +113,6 @@ pub fn Report.new(take matrix: Matrix, plan: Plan, machines: MachineCount) -> Re
     history: plan.history,
     last_number: plan.history.last_number(plan.jobs.size),
   }
-}
-
-spec fn is_name_for(name: [u8], number: Int) -> Bool {
-  name.size >= 4 and parsed_int(name[4..]) == number
-}
-
-fn job_name(number: Int) -> Text {
-  claim is_name_for(result, number)
-
-  "job-{number.zero_pad(3)}"
-}
-
-// It's none unless the name is spelled just as `job_name` would.
-pub fn job_number(name: Str) -> JobNumber? {
-  number = try JobNumber.of(try name.strip_prefix("job-")?.to_int())
-  if job_name(number) == name { number } else { none }
-}
-
-// The number in a last-job.txt, or none if these aren't the contents of one.
-pub fn last_job_number(contents: [u8]) -> JobNumber? {
-  line = try contents.utf8()?.strip_suffix("\n")
-  job_number(line.trim_suffix("\r"))
 }
 
 // By job. Many jobs may meet a loose requirement, and only the first is marked.
@@ -262,16 +233,16 @@ pub fn Report.files(self) -> List<File> {
   var files: List<File> = [File { name: coverage_file, contents: @coverage_csv() }]
   for entry in @entries {
     contents = "{json.pretty(json.encode(job_file(@matrix, entry)))}\n"
-    files.push(File { name: "jobs/{entry.name}.json", contents })
+    files.push(File { name: layout.job_path(entry.name), contents })
   }
 
   for index, group in @groups {
     contents = group.jobs.sorted().map(at => "{@entries[at].name}\n").join("")
-    files.push(File { name: "groups/group-{index + 1}.txt", contents })
+    files.push(File { name: layout.group_path(index + 1), contents })
   }
 
   if not @history.is_fresh() {
-    files.push(File { name: last_job_file, contents: "{job_name(@last_number)}\n" })
+    files.push(File { name: last_job_file, contents: layout.last_job_text(@last_number) })
   }
 
   files

@@ -198,7 +198,3 @@ test "a plan that keeps none of the old jobs still takes none of their names" {
   expect report.file("groups/group-1.txt") == "job-002\n"
   expect report.summary().ends_with("\nKept 0, added 1, dropped 1, moved 0.\n")
 }
-
-test "a job's name reads back" (number: JobNumber) {
-  expect last_job_number("{job_name(number)}\n") == number
-}
