@@ -8,6 +8,7 @@ import ./pipeline { jobs_in, labels_of, report_for }
 import ./renaming { Rename }
 import ./report { File, Report }
 import ./samples { FewMachines, Sample, ShortTime, any_has_all }
+import ./summary
 
 with Fs, Disk, FileInfo, FileControl = FakeDisk.new()
 
@@ -63,7 +64,7 @@ fn check_fresh_rules(run: Run, files: [JobFile]) {
   }
 }
 
-fn check_old_jobs(run: Run, before: [JobFile], after: [JobFile], summary: Str) {
+fn check_old_jobs(run: Run, before: [JobFile], after: [JobFile], printed: Str) {
   possible = run.sample.possible_jobs()
   var kept = 0, moved = 0
   for job in before {
@@ -73,16 +74,16 @@ fn check_old_jobs(run: Run, before: [JobFile], after: [JobFile], summary: Str) {
       kept += 1
       if same.group != job.group { moved += 1 }
     } else if not any_has_all([run.sample.axes().flatten()], remains) {
-      expect summary.contains("\n{job.name}  a choice is gone\n")
-    } else if summary.contains("\n{job.name}  the search gave up\n") {
+      expect printed.contains("\n{job.name}  a choice is gone\n")
+    } else if printed.contains("\n{job.name}  the search gave up\n") {
       expect not run.is_patient and not run.sample.has_forbidden_pair(remains)
     } else {
       reason = if any_has_all(possible, remains) { "not needed" } else { "ruled out" }
-      expect summary.contains("\n{job.name}  {reason}\n")
+      expect printed.contains("\n{job.name}  {reason}\n")
     }
   }
 
-  expect summary.lines().last()
+  expect printed.lines().last()
     == "Kept {kept}, added {after.size - kept}, dropped {before.size - kept}, moved {moved}."
 }
 
@@ -113,7 +114,7 @@ test "a chain of kept plans keeps every rule, and gives no name twice" (runs: Ru
     after = jobs_in(files)
     check_fresh_rules(run, after)
     check_new_jobs(run, before, after, edit used)
-    if not before.is_empty() { check_old_jobs(run, before, after, made.summary()) }
+    if not before.is_empty() { check_old_jobs(run, before, after, summary.render(made)) }
   }
 }
 

@@ -13,6 +13,7 @@ import ./parser
 import ./planner { Plan, Refusal }
 import ./renaming { BadRename, Rename }
 import ./report { Report }
+import ./summary
 
 // Builds a short list of jobs in which every permitted pair of choices meets, and writes it to
 // the folder OUT, in place of any earlier plan.
@@ -184,7 +185,7 @@ fn run(options: Options) {
   plan = make_plan(matrix, renamed, options)
   report = Report.new(matrix, plan, options.machines)
   save_plan(report, old_plan, options)
-  io.with_stdout(add => add(report.summary())) catch e {
+  io.with_stdout(add => add(summary.render(report))) catch e {
     fail Failure.write_failed("the summary is incomplete: {e.unquoted()}")
   }
 }

@@ -21,6 +21,11 @@ pub fn report_for(
   Report.new(matrix, plan, machines)
 }
 
+pub fn contents_of(report: Report, name: Str) -> Text {
+  file = report.files().first_where(file => file.name == name) else panic("no such file")
+  file.contents
+}
+
 pub fn jobs_in(files: [File]) -> List<JobFile> {
   files
     .filter(file => file.name.starts_with("jobs/"))

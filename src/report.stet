@@ -1,7 +1,6 @@
-// Turns a finished plan into a summary for people and files for programs.
+// Works out all that's said about a finished plan, and turns it into files for programs.
 import csv
 import json
-import unicode { Align }
 import ./groups { Group, MachineCount }
 import ./keeping { History }
 import ./layout { JobFile, coverage_file, coverage_header, is_name_for, job_name, last_job_file }
@@ -14,9 +13,9 @@ import ./planner { Plan }
 pub type Report {
   pub readonly matrix: Matrix,
   pub readonly max_backtracks: Size,
-  entries: List<Entry>,
+  pub readonly entries: List<Entry>,
   pub readonly groups: List<Group>,
-  rows: List<Row>,
+  pub readonly rows: List<Row>,
   pub readonly history: History,
   last_number: Int,
 }
@@ -67,7 +66,14 @@ pub type Report {
   claim @history.has_true_reasons(@matrix)
 
 // A job, and all that's said about it. Groups are numbered from 1.
-data Entry { number: Int, name: Text, job: Job, is_required: Bool, group: Int, seconds: Seconds }
+pub data Entry {
+  number: Int,
+  name: Text,
+  job: Job,
+  is_required: Bool,
+  group: Int,
+  seconds: Seconds,
+}
 
 spec fn jobs_of(entries: [Entry]) -> [Job] { entries.map(entry => entry.job) }
 
@@ -147,85 +153,6 @@ proof fn unmarked_job_has_own_row(matrix: Matrix, plan: Plan, rows: [Row], at: I
   claim placements.has_own_row(rows, at)
 
   placements.lone_pair_gives_own_row(matrix, plan.jobs, plan.max_backtracks, rows, at)
-}
-
-// What's printed for the person who ran the command.
-pub fn Report.summary(self) -> Text {
-  covered = @rows.count(row => row.placement is :covered(_))
-  jobs = @entries.size.with_noun("job covers", "jobs cover")
-  pairs = @rows.size.with_noun("permitted pair", "permitted pairs")
-  var sections: List<Text> = [@job_table(), @group_table()]
-  if covered < @rows.size { sections.push(@unplaced_table()) }
-  if not @history.dropped.is_empty() { sections.push(@dropped_table()) }
-  var totals = "{jobs} {covered.with_commas()} of {pairs}.\n"
-  if not @history.is_fresh() { totals.add(@change_counts()) }
-  sections.push(totals)
-  sections.join("\n")
-}
-
-fn Report.job_table(self) -> Text {
-  var lines: List<List<Text>> = [["job", "group", "time"]]
-  for axis in @matrix.axes { lines[0].push(axis.name) }
-  for entry in @entries {
-    var cells: List<Text> = [entry.name, "{entry.group}", format_time(entry.seconds)]
-    for choice in entry.job { cells.push(@matrix.values[choice].name) }
-    if entry.is_required { cells.push("(required)") }
-    lines.push(cells)
-  }
-
-  unicode.format_table(lines, [Align.left, Align.right, Align.right])
-}
-
-fn Report.group_table(self) -> Text {
-  var lines: List<List<Text>> = [["group", "jobs", "time"]]
-  for index, group in @groups {
-    lines.push(["{index + 1}", "{group.jobs.size}", format_time(group.seconds)])
-  }
-
-  unicode.format_table(lines, [Align.left, Align.right, Align.right])
-}
-
-fn Report.unplaced_table(self) -> Text {
-  var lines = List<List<Text>>()
-  for row in @rows {
-    reason = match row.placement {
-      :covered(_) => continue
-      :impossible => "every job with both has a forbidden pair"
-      :gave_up => "the search gave up: try a larger --max-backtracks"
-    }
-
-    lines.push([@matrix.label(row.pair.first), @matrix.label(row.pair.second), reason])
-  }
-
-  "couldn't place:\n{unicode.format_table(lines, [])}"
-}
-
-fn Report.dropped_table(self) -> Text {
-  var lines = List<List<Text>>()
-  for dropped in @history.dropped {
-    lines.push([job_name(dropped.number), dropped.reason.message])
-  }
-
-  "dropped:\n{unicode.format_table(lines, [])}"
-}
-
-fn Report.change_counts(self) -> Text {
-  kept = @history.kept.size
-  var moved = 0
-  for at, job in @history.kept {
-    if @entries[at].group != job.group { moved += 1 }
-  }
-
-  "Kept {kept}, added {@entries.size - kept}, dropped {@history.dropped.size}, moved {moved}.\n"
-}
-
-// As in a matrix file: 45s, 12m or 1h5m.
-fn format_time(seconds: Seconds) -> Text {
-  var text = ""
-  if seconds >= 3600 { text.add("{seconds / 3600}h") }
-  if seconds % 3600 >= 60 { text.add("{seconds % 3600 / 60}m") }
-  if seconds % 60 > 0 or seconds == 0 { text.add("{seconds % 60}s") }
-  text
 }
 
 // The files of the output folder, named by their paths inside it.
