@@ -5,8 +5,9 @@ import ./input { read_plan }
 import ./keeping { OldPlan }
 import ./layout { JobFile }
 import ./pipeline { jobs_in, labels_of, report_for }
+import ./plan_files { File }
 import ./renaming { Rename }
-import ./report { File, Report }
+import ./report { Report }
 import ./samples { FewMachines, Sample, ShortTime, any_has_all }
 import ./summary
 
@@ -110,7 +111,7 @@ test "a chain of kept plans keeps every rule, and gives no name twice" (runs: Ru
     }
 
     before = jobs_in(files)
-    files = made.files()
+    files = plan_files.render(made)
     after = jobs_in(files)
     check_fresh_rules(run, after)
     check_new_jobs(run, before, after, edit used)
@@ -124,10 +125,10 @@ test "keeping a fresh or a kept plan with the same matrix changes no job and no 
   var old_plan = OldPlan.new()
   for run in runs {
     made = run.report(old_plan) catch _ { continue }
-    files = made.files()
+    files = plan_files.render(made)
     old_plan = read_back(files)
     if files[0].contents.contains("gave-up") { continue }
-    again = run.report(old_plan).files()
+    again = plan_files.render(run.report(old_plan))
     expect again.filter(file => file.name.has('/')) == files.filter(file => file.name.has('/'))
   }
 }
@@ -139,7 +140,7 @@ test "renaming axes changes nothing but their names, however often it's done" (
   var old_plan = OldPlan.new()
   for run in runs {
     made = run.report(old_plan) catch _ { continue }
-    files = made.files()
+    files = plan_files.render(made)
     old_plan = read_back(files)
     if files[0].contents.contains("gave-up") { continue }
 
@@ -151,8 +152,8 @@ test "renaming axes changes nothing but their names, however often it's done" (
     expected = files
       .filter(file => file.name.has('/'))
       .map(file => File { ..file, contents: with_names(file.contents, renames) })
-    once = run.report(old_plan, renames).files()
-    twice = run.report(read_back(once), renames).files()
+    once = plan_files.render(run.report(old_plan, renames))
+    twice = plan_files.render(run.report(read_back(once), renames))
     expect once.filter(file => file.name.has('/')) == expected
     expect twice.filter(file => file.name.has('/')) == expected
   }
@@ -174,7 +175,7 @@ test "whichever files are lost, new jobs are numbered on from every name that's 
     if before.is_empty() { left.clear() }
     old_plan = if left.is_empty() { OldPlan.new() } else { read_back(left) }
     made = run.report(old_plan) catch _ { continue }
-    files = made.files()
+    files = plan_files.render(made)
     expect old_plan.jobs.size == before.size
 
     var last = 0

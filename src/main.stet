@@ -10,6 +10,7 @@ import ./keeping { OldPlan }
 import ./matrix { Matrix }
 import ./output
 import ./parser
+import ./plan_files
 import ./planner { Plan, Refusal }
 import ./renaming { BadRename, Rename }
 import ./report { Report }
@@ -111,7 +112,7 @@ fn explain(refusal: Refusal, matrix: Matrix, file: Str) -> Text {
 // `old_plan` is as it was read, before any renames.
 fn save_plan(report: Report, old_plan: OldPlan, options: Options) {
   out = options.out
-  output.save(out.path(), report.files(), options.matrix.path(), () => {
+  output.save(out.path(), plan_files.render(report), options.matrix.path(), () => {
     check_unchanged(options.keep, old_plan)
   }) catch e {
     fail Failure.write_failed(match e {
@@ -140,7 +141,7 @@ fn save_plan(report: Report, old_plan: OldPlan, options: Options) {
 fn run(options: Options) {
   // What's saved is the report on the file that was read, made with the options that were given.
   claim before output.save(_, files, _, _) {
-    any Report.files(report) returned made {
+    any plan_files.render(report) returned made {
       files == made
         and report.max_backtracks == options.max_backtracks
         and report.groups.size == options.machines
@@ -152,7 +153,7 @@ fn run(options: Options) {
 
   // It starts from the plan that was read for --keep, with any renames made, or else from nothing.
   claim before output.save(_, files, _, _) {
-    any Report.files(report) returned made {
+    any plan_files.render(report) returned made {
       files == made
         and if options.keep is none {
           report.history.old_plan.jobs.is_empty() and report.history.old_plan.last_number == 0

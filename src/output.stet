@@ -6,7 +6,7 @@ import io
 import system
 import ./access_lists
 import ./layout { groups_folder, is_plan_file, is_plan_folder, jobs_folder, last_job_file }
-import ./report { File }
+import ./plan_files { File }
 
 // The folder has something that this program didn't write.
 pub data ForeignEntry { name: Text }

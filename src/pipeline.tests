@@ -5,9 +5,10 @@ import ./groups { MachineCount }
 import ./keeping { OldPlan }
 import ./layout { JobFile }
 import ./parser
+import ./plan_files { File }
 import ./planner
 import ./renaming { Rename }
-import ./report { File, Report }
+import ./report { Report }
 
 pub fn report_for(
   text: Str,
@@ -22,7 +23,7 @@ pub fn report_for(
 }
 
 pub fn contents_of(report: Report, name: Str) -> Text {
-  file = report.files().first_where(file => file.name == name) else panic("no such file")
+  file = plan_files.render(report).first_where(file => file.name == name) else panic("no such file")
   file.contents
 }
 

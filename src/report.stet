@@ -1,9 +1,8 @@
-// Works out all that's said about a finished plan, and turns it into files for programs.
-import csv
-import json
+// Works out all that the summary and the files say about a finished plan: each job's name, time,
+// group and required mark, and each pair's row.
 import ./groups { Group, MachineCount }
 import ./keeping { History }
-import ./layout { JobFile, coverage_file, coverage_header, is_name_for, job_name, last_job_file }
+import ./layout { is_name_for, job_name }
 import ./matrix { Job, Matrix, Requirement, Seconds, has_no_repeats }
 import ./placements { Row }
 import ./planner { Plan }
@@ -17,7 +16,7 @@ pub type Report {
   pub readonly groups: List<Group>,
   pub readonly rows: List<Row>,
   pub readonly history: History,
-  last_number: Int,
+  pub readonly last_number: Int,
 }
   claim every entry in @entries { @matrix.allows(entry.job) }
   claim placements.is_table_of(@matrix, jobs_of(@entries), @max_backtracks, @rows)
@@ -82,8 +81,6 @@ spec fn is_first_to_meet(requirement: Requirement, jobs: [Job], at: Int) -> Bool
     and requirement.is_met_by(jobs[at])
     and every earlier in 0..at { not requirement.is_met_by(jobs[earlier]) }
 }
-
-pub data File { name: Text, contents: Text }
 
 pub fn Report.new(take matrix: Matrix, plan: Plan, machines: MachineCount) -> Report {
   proved require plan.is_for(matrix)
@@ -153,71 +150,4 @@ proof fn unmarked_job_has_own_row(matrix: Matrix, plan: Plan, rows: [Row], at: I
   claim placements.has_own_row(rows, at)
 
   placements.lone_pair_gives_own_row(matrix, plan.jobs, plan.max_backtracks, rows, at)
-}
-
-// The files of the output folder, named by their paths inside it.
-pub fn Report.files(self) -> List<File> {
-  var files: List<File> = [File { name: coverage_file, contents: @coverage_csv() }]
-  for entry in @entries {
-    contents = "{json.pretty(json.encode(job_file(@matrix, entry)))}\n"
-    files.push(File { name: layout.job_path(entry.name), contents })
-  }
-
-  for index, group in @groups {
-    contents = group.jobs.sorted().map(at => "{@entries[at].name}\n").join("")
-    files.push(File { name: layout.group_path(index + 1), contents })
-  }
-
-  if not @history.is_fresh() {
-    files.push(File { name: last_job_file, contents: layout.last_job_text(@last_number) })
-  }
-
-  files
-}
-
-fn job_file(matrix: Matrix, entry: Entry) -> JobFile {
-  proved require matrix.allows(entry.job)
-  claim result.name == entry.name and result.required == entry.is_required
-  claim result.group == entry.group and result.seconds == entry.seconds
-  claim result.choices.size == matrix.axes.size and every at, axis in matrix.axes {
-    result.choices.get(axis.name) is some(value) and value == matrix.values[entry.job[at]].name
-  }
-
-  var choices = Map<Text, Text>()
-  for axis, choice in entry.job {
-    invariant every name, _ in choices {
-      any done in 0..axis { matrix.axes[done].name == name }
-    }
-
-    invariant choices.size == axis and every done in 0..axis {
-      choices.get(matrix.axes[done].name) is some(value)
-        and value == matrix.values[entry.job[done]].name
-    }
-
-    choices[matrix.axes[axis].name] = matrix.values[choice].name
-  }
-
-  JobFile {
-    name: entry.name,
-    required: entry.is_required,
-    group: entry.group,
-    seconds: Int(entry.seconds),
-    choices,
-  }
-}
-
-// A choice's cell begins with its axis's name, so a spreadsheet won't run it or turn 3.10 into 3.1.
-fn Report.coverage_csv(self) -> Text {
-  var writer = csv.Writer.for_programs(',', line_ending: :lf)
-  for row in @rows {
-    (status, jobs) = match row.placement {
-      :covered(jobs) => ("covered", jobs.map(at => @entries[at].name).join(" "))
-      :impossible => ("impossible", "")
-      :gave_up => ("gave-up", "")
-    }
-
-    writer.write_row([@matrix.label(row.pair.first), @matrix.label(row.pair.second), status, jobs])
-  }
-
-  coverage_header + writer.take_text()
 }

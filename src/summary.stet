@@ -65,12 +65,13 @@ fn dropped_table(report: Report) -> Text {
 
 fn change_counts(report: Report) -> Text {
   kept = report.history.kept.size
+  added = report.entries.size - kept
   var moved = 0
   for at, job in report.history.kept {
     if report.entries[at].group != job.group { moved += 1 }
   }
 
-  "Kept {kept}, added {report.entries.size - kept}, dropped {report.history.dropped.size}, moved {moved}.\n"
+  "Kept {kept}, added {added}, dropped {report.history.dropped.size}, moved {moved}.\n"
 }
 
 // As in a matrix file: 45s, 12m or 1h5m.

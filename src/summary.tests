@@ -1,6 +1,7 @@
 import time
 import ./old_plans { old_plan }
 import ./pipeline { contents_of, jobs_in, report_for }
+import ./plan_files
 import ./samples { FewMachines, Sample }
 
 test "times are short" {
@@ -38,7 +39,7 @@ test "the summary says just what the files say" (
     return
   }
 
-  jobs = jobs_in(report.files())
+  jobs = jobs_in(plan_files.render(report))
   axes = List.filled_by(sample.axes().size, axis => "a{axis}")
   var lines: List<Text> = ["job group time {axes.join(" ")}"]
   for job in jobs {
@@ -73,7 +74,7 @@ test "the summary says just what the files say" (
   pairs = rows.size.with_noun("permitted pair", "permitted pairs")
   lines += ["", "{subject} {rows.size - unplaced.size} of {pairs}."]
   expect render(report).lines().map(line => line.words().list().join(" ")) == lines
-  expect report.files().size == 1 + jobs.size + machines
+  expect plan_files.render(report).size == 1 + jobs.size + machines
 }
 
 test "new jobs are numbered on from a dropped one, and the summary says what changed" {
