@@ -64,7 +64,7 @@ pub fn has_header(folder: Path) -> Bool {
 // --- Where keeping and replacing differ ---
 //
 // A folder is read to keep its plan (input.stet), and to see that replacing it loses nothing of the
-// user's (output.stet). They read its names differently, on purpose.
+// user's (replaceable.stet). They read its names differently, on purpose.
 //
 // Spelling. Keeping turns a name into a number, and later writes that number as a name, so
 // `job_number` refuses job-1 and job-0001, which would both come back as job-001. Replacing needs

@@ -13,6 +13,7 @@ import ./parser
 import ./plan_files
 import ./planner { Plan, Refusal }
 import ./renaming { BadRename, Rename }
+import ./replaceable
 import ./report { Report }
 import ./summary
 
@@ -117,7 +118,7 @@ fn save_plan(report: Report, old_plan: OldPlan, options: Options) {
   }) catch e {
     fail Failure.write_failed(match e {
       Failure(failure) => fail failure
-      output.ForeignEntry(entry) => {
+      replaceable.ForeignEntry(entry) => {
         // A job looks foreign if another run has just dropped it.
         check_unchanged(options.keep, old_plan)
         "{out.text()} wasn't replaced, because it holds {entry.name}, which isn't part of a plan"
