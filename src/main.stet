@@ -127,13 +127,12 @@ fn save_plan(report: Report, old_plan: OldPlan, options: Options) {
       access_lists.NotCarriedOver(_) => {
         "{out.text()} wasn't replaced, because the new folder couldn't get the same access list"
       }
+      output.WrongOwnerOrGroup(wrong) => {
+        advice = "To carry its access list over, it needs the owner and group of a new folder"
+        "{out.text()}: {wrong.denial}. {advice}"
+      }
       io.Error(reason) => reason.unquoted()
       system.FsError(reason) => io.error(out.path(), reason).unquoted()
-      error.Error(reason)
-          if reason.cause is :denied and access_lists.need_other_owner_or_group(out.path()) => {
-        advice = "To carry its access list over, it needs the owner and group of a new folder"
-        "{out.text()}: {reason}. {advice}"
-      }
       error.Error(reason) => "{out.text()}: {reason}"
     })
   }
