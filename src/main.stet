@@ -37,10 +37,16 @@ Options is cli.Cli {
 }
 
 // The ways that a run can fail. Each holds the message for the user.
-type Failure = bad_matrix(Text) | bad_rename(Text) | read_failed(Text) | write_failed(Text)
+type Failure =
+  | unreadable_matrix(Text)
+  | bad_matrix(Text)  // It has a mistake, or no plan was found for it.
+  | bad_rename(Text)
+  | cannot_keep(Text)  // The old plan can't be read, or leaves no numbers for new jobs.
+  | not_saved(Text)
+  | summary_lost(Text)  // The plan has been saved.
 
 fn read_matrix(file: cli.File) -> Matrix {
-  text = io.read_text(file.path()) catch e { fail Failure.read_failed(e.unquoted()) }
+  text = io.read_text(file.path()) catch e { fail Failure.unreadable_matrix(e.unquoted()) }
   matrix = parser.parse(text) catch mistake {
     fail Failure.bad_matrix("{file.text()}:{mistake.line}: {mistake.message}")
   }
@@ -55,12 +61,14 @@ fn read_matrix(file: cli.File) -> Matrix {
 fn read_old_plan(keep: cli.File?) -> OldPlan {
   folder = keep else return OldPlan.new()
   input.read_plan(folder.path()) catch e {
-    fail Failure.read_failed(match e {
-      input.NoOldJobs(_) => "{folder.text()} has no jobs to keep"
-      input.Changed(_) => fail busy(folder)
-      input.Malformed(file) => "{folder.text().trim_suffix("/")}/{file.name}: {file.problem}"
-      io.Error(reason) => reason.unquoted()
-    })
+    fail match e {
+      input.Changed(_) => busy(folder)
+      input.NoOldJobs(_) => Failure.cannot_keep("{folder.text()} has no jobs to keep")
+      input.Malformed(file) => {
+        Failure.cannot_keep("{folder.text().trim_suffix("/")}/{file.name}: {file.problem}")
+      }
+      io.Error(reason) => Failure.cannot_keep(reason.unquoted())
+    }
   }
 }
 
@@ -70,7 +78,7 @@ fn check_unchanged(keep: cli.File?, old_plan: OldPlan) {
 }
 
 fn busy(folder: cli.File) -> Failure {
-  :write_failed("{folder.text()} is busy: its plan changed during this run, so nothing was saved")
+  :not_saved("{folder.text()} is busy: its plan changed during this run, so nothing was saved")
 }
 
 fn read_renames(options: Options) -> List<Rename> {
@@ -78,26 +86,26 @@ fn read_renames(options: Options) -> List<Rename> {
     fail Failure.bad_rename("--rename needs --keep")
   }
 
-  renaming.parse(options.renames.map(given => given.text())) catch e { fail bad_rename(e) }
+  renaming.parse(options.renames.map(given => given.text())) catch e {
+    fail Failure.bad_rename(explain_rename(e))
+  }
 }
 
-fn bad_rename(rename: BadRename) -> Failure {
-  :bad_rename("--rename {rename.given}: {rename.problem}")
-}
+fn explain_rename(rename: BadRename) -> Text { "--rename {rename.given}: {rename.problem}" }
 
 fn make_plan(matrix: Matrix, old_plan: OldPlan, options: Options) -> Plan {
   plan = planner.plan(matrix, options.max_backtracks, old_plan) catch refusal {
-    fail Failure.bad_matrix(explain(refusal, matrix, options.matrix.text()))
+    fail Failure.bad_matrix(explain_refusal(refusal, matrix, options.matrix.text()))
   }
 
   if options.keep is some(folder) and not plan.history.has_numbers_for(plan.jobs.size) {
-    fail Failure.read_failed("{folder.text()} leaves no numbers for new jobs")
+    fail Failure.cannot_keep("{folder.text()} leaves no numbers for new jobs")
   }
 
   plan
 }
 
-fn explain(refusal: Refusal, matrix: Matrix, file: Str) -> Text {
+fn explain_refusal(refusal: Refusal, matrix: Matrix, file: Str) -> Text {
   advice = "try a larger --max-backtracks"
   match refusal {
     :no_job_possible => "{file}: the forbidden pairs rule out every job"
@@ -110,17 +118,24 @@ fn explain(refusal: Refusal, matrix: Matrix, file: Str) -> Text {
   }
 }
 
-// `old_plan` is as it was read, before any renames.
+// Saves the plan, unless another run has changed the one that it keeps. `old_plan` is that plan as
+// it was read, before any renames.
+fn save_unless_overtaken(report: Report, old_plan: OldPlan, options: Options) {
+  output.save(options.out.path(), plan_files.render(report), options.matrix.path(), () => {
+    check_unchanged(options.keep, old_plan)
+  }) catch replaceable.ForeignEntry(entry) {
+    // A job looks foreign if another run has just dropped it.
+    check_unchanged(options.keep, old_plan)
+    fail entry
+  }
+}
+
 fn save_plan(report: Report, old_plan: OldPlan, options: Options) {
   out = options.out
-  output.save(out.path(), plan_files.render(report), options.matrix.path(), () => {
-    check_unchanged(options.keep, old_plan)
-  }) catch e {
-    fail Failure.write_failed(match e {
-      Failure(failure) => fail failure
+  save_unless_overtaken(report, old_plan, options) catch e {
+    fail Failure.not_saved(match e {
+      Failure(failure) => fail failure  // It has its message already.
       replaceable.ForeignEntry(entry) => {
-        // A job looks foreign if another run has just dropped it.
-        check_unchanged(options.keep, old_plan)
         "{out.text()} wasn't replaced, because it holds {entry.name}, which isn't part of a plan"
       }
       output.HoldsMatrix(_) => "{out.text()} wasn't replaced, because the matrix is there"
@@ -179,15 +194,22 @@ fn run(options: Options) {
   claim if succeeds { output.save returned _ }
 
   renames = read_renames(options)
+
+  // The second claim goes by whether `options.renames` is empty, and `renaming.follow`'s by whether
+  // `renames` is, so the prover needs to know that they agree.
   prove renames.size == options.renames.size
+
   matrix = read_matrix(options.matrix)
   old_plan = read_old_plan(options.keep)
-  renamed = renaming.follow(renames, matrix, old_plan) catch e { fail bad_rename(e) }
+  renamed = renaming.follow(renames, matrix, old_plan) catch e {
+    fail Failure.bad_rename(explain_rename(e))
+  }
+
   plan = make_plan(matrix, renamed, options)
   report = Report.new(matrix, plan, options.machines)
   save_plan(report, old_plan, options)
   io.with_stdout(add => add(summary.render(report))) catch e {
-    fail Failure.write_failed("the summary is incomplete: {e.unquoted()}")
+    fail Failure.summary_lost("the summary is incomplete: {e.unquoted()}")
   }
 }
 
@@ -200,8 +222,9 @@ fn main() -> u8 {
   run(options) catch failure {
     return match failure {
       :bad_matrix(message) => complain(1, message)
-      :bad_rename(message) | :read_failed(message) => complain(2, message)
-      :write_failed(message) => complain(3, message)
+      :unreadable_matrix(message) | :bad_rename(message) | :cannot_keep(message) =>
+        complain(2, message)
+      :not_saved(message) | :summary_lost(message) => complain(3, message)
     }
   }
 
