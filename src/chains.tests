@@ -165,7 +165,7 @@ test "whichever files are lost, new jobs are numbered on from every name that's 
 ) {
   var files = List<File>()
   for run in runs {
-    // The table is first, and always stays.
+    // The table is first, and is never lost.
     var left = List<File>()
     for at, file in files {
       if at == 0 or not is_lost[at % 11] { left.push(file) }

@@ -36,7 +36,8 @@ spec fn are_in_order(jobs: [OldJob]) -> Bool {
   }
 }
 
-// The job has this one's value on every axis that stays.
+// The job has this one's value on every axis that *remains*: the matrix has an axis of that name,
+// whatever its values. Any renames have been made by now.
 pub spec fn OldJob.agrees_with(self, matrix: Matrix, job: [Choice]) -> Bool {
   every at, axis in matrix.axes {
     if @choices.get(axis.name) is some(value) {

@@ -14,7 +14,9 @@ spec fn has_distinct_targets(renames: [Rename]) -> Bool {
   }
 }
 
-// The matrix has an axis of this name, with a value that some old job has on it.
+// An axis *stays* if the matrix has one of this name, with a value that some old job has on it.
+// That asks more than *remaining* (keeping.stet), where the name is enough: an axis that has none
+// of the old jobs' values may be another axis, which has only taken the name.
 spec fn stays(matrix: Matrix, jobs: [OldJob], axis: Text) -> Bool {
   any job in jobs {
     job.choices.get(axis) is some(value) and matrix.has_label(axis, value)
@@ -32,6 +34,21 @@ spec fn Rename.disturbs(self, matrix: Matrix, jobs: [OldJob]) -> Bool {
     job.choices.has(@from)
       and (stays(matrix, jobs, @from) or (stays(matrix, jobs, @to) and job.choices.has(@to)))
   }
+}
+
+// They're the job's new choices on the matrix's axes, and there are none on any other axis.
+spec fn are_renamed_choices(
+  choices: Map<Text, Text>,
+  job: OldJob,
+  renames: [Rename],
+  matrix: Matrix,
+) -> Bool {
+  (every axis in matrix.axes {
+    choices.get(axis.name) == new_choice(job, axis.name, renames)
+  })
+    and every name, _ in choices {
+      any axis in matrix.axes { axis.name == name }
+    }
 }
 
 pub fn parse(arguments: [Text]) -> List<Rename> {
@@ -126,33 +143,27 @@ pub fn follow(renames: [Rename], matrix: Matrix, plan: OldPlan) -> OldPlan {
   }
 
   if renames.is_empty() { return plan }
-  for at, rename in renames {
-    invariant every done in renames[..at] { done.has_known_names(matrix, plan.jobs) }
+  check_renames(renames, matrix, plan.jobs)
+  apply_renames(renames, matrix, plan)
+}
 
-    rename.check_names(matrix, plan.jobs)
+// Every rename's names are checked before any is refused for an axis that stays.
+fn check_renames(renames: [Rename], matrix: Matrix, jobs: [OldJob]) {
+  claim succeeds == every rename in renames {
+    rename.has_known_names(matrix, jobs) and not rename.disturbs(matrix, jobs)
   }
 
   for at, rename in renames {
-    invariant every done in renames[..at] { not done.disturbs(matrix, plan.jobs) }
+    invariant every done in renames[..at] { done.has_known_names(matrix, jobs) }
 
-    rename.check_staying_axes(matrix, plan.jobs)
+    rename.check_names(matrix, jobs)
   }
 
-  var renamed = plan
-  for at, job in plan.jobs {
-    invariant renamed.jobs.size == plan.jobs.size and every done in 0..at {
-      (every axis in matrix.axes {
-        renamed.jobs[done].choices.get(axis.name) == new_choice(plan.jobs[done], axis.name, renames)
-      })
-        and every name, _ in renamed.jobs[done].choices {
-          any axis in matrix.axes { axis.name == name }
-        }
-    }
+  for at, rename in renames {
+    invariant every done in renames[..at] { not done.disturbs(matrix, jobs) }
 
-    renamed.set_choices(at, new_choices(job, renames, matrix))
+    rename.check_staying_axes(matrix, jobs)
   }
-
-  renamed
 }
 
 fn Rename.check_names(self, matrix: Matrix, jobs: [OldJob]) {
@@ -174,7 +185,6 @@ fn Rename.check_staying_axes(self, matrix: Matrix, jobs: [OldJob]) {
   }
 }
 
-// An axis that has none of the old jobs' values is another axis, which has only taken the name.
 fn is_staying(matrix: Matrix, jobs: [OldJob], axis: Text) -> Bool {
   claim result == stays(matrix, jobs, axis)
 
@@ -186,11 +196,30 @@ fn Rename.staying_refusal(self, axis: Str) -> BadRename {
   @refusal("{axis} stays, since the matrix has it with an old job's value. {advice}")
 }
 
-fn new_choices(job: OldJob, renames: [Rename], matrix: Matrix) -> Map<Text, Text> {
-  claim every axis in matrix.axes { result.get(axis.name) == new_choice(job, axis.name, renames) }
-  claim every name, _ in result {
-    any axis in matrix.axes { axis.name == name }
+fn apply_renames(renames: [Rename], matrix: Matrix, plan: OldPlan) -> OldPlan {
+  claim result.last_number == plan.last_number and result.jobs.size == plan.jobs.size
+  claim every at, job in plan.jobs {
+    result.jobs[at].number == job.number
+      and result.jobs[at].group == job.group
+      and are_renamed_choices(result.jobs[at].choices, job, renames, matrix)
   }
+
+  var renamed = plan
+  for at, job in plan.jobs {
+    invariant renamed.jobs.size == plan.jobs.size and every done in 0..at {
+      are_renamed_choices(renamed.jobs[done].choices, plan.jobs[done], renames, matrix)
+    }
+
+    renamed.set_choices(at, choices_on_matrix_axes(job, renames, matrix))
+  }
+
+  renamed
+}
+
+// The job's choices once the renames are made. Those on axes that the matrix no longer has are left
+// out, which loses nothing, since keeping would forget them anyway.
+fn choices_on_matrix_axes(job: OldJob, renames: [Rename], matrix: Matrix) -> Map<Text, Text> {
+  claim are_renamed_choices(result, job, renames, matrix)
 
   var choices = Map<Text, Text>()
   for axis in matrix.axes {
