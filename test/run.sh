@@ -3,6 +3,18 @@
 set -eu
 example="$(dirname "$0")/../examples/server.matrix"
 
+# expect_refusal CODE TEXT OUT [OPTION...]
+# Planning the example into OUT has to exit with CODE, and its message has to have TEXT in it.
+expect_refusal() {
+  expected_code=$1 text=$2
+  shift 2
+  code=0
+  "$PROGRAM" "$example" "$@" 2> error || code=$?
+  [ "$code" -eq "$expected_code" ]
+  grep -q "$text" error
+}
+
+# The example gives the plan that README.md shows.
 "$PROGRAM" "$example" plan --machines 3 > summary
 grep -qx '12 jobs cover 62 of 63 permitted pairs.' summary
 [ "$(ls plan/jobs | wc -l)" -eq 12 ]
@@ -15,18 +27,12 @@ diff -r plan again
 
 # A link in the folder is someone else's, whatever its name.
 ln -s ../../summary plan/groups/group-4.txt
-code=0
-"$PROGRAM" "$example" plan 2> error || code=$?
-[ "$code" -eq 3 ]
-grep -q 'it holds groups/group-4.txt' error
+expect_refusal 3 'it holds groups/group-4.txt' plan
 [ -L plan/groups/group-4.txt ]
 
 # The folder itself can't be a link, even to an earlier plan.
 ln -s again link
-code=0
-"$PROGRAM" "$example" link 2> error || code=$?
-[ "$code" -eq 3 ]
-grep -q "it's a link" error
+expect_refusal 3 "it's a link" link
 [ -L link ]
 [ "$(ls again/groups | wc -l)" -eq 3 ]
 
@@ -39,19 +45,13 @@ diff -r again/jobs kept/jobs
 
 # A pipe among the old jobs is refused, and not waited for.
 mkfifo again/jobs/job-013.json
-code=0
-"$PROGRAM" "$example" never --keep again 2> error || code=$?
-[ "$code" -eq 2 ]
-grep -q 'again/jobs/job-013.json' error
+expect_refusal 2 'again/jobs/job-013.json' never --keep again
 [ ! -e never ]
 
 # So is a table that's a pipe, or a link to nothing.
 for make in mkfifo 'ln -s nowhere'; do
   rm before/coverage.csv
   $make before/coverage.csv
-  code=0
-  "$PROGRAM" "$example" never --keep before 2> error || code=$?
-  [ "$code" -eq 2 ]
-  grep -q 'before/coverage.csv' error
+  expect_refusal 2 'before/coverage.csv' never --keep before
   [ ! -e never ]
 done
