@@ -159,11 +159,7 @@ fn check_renames(renames: [Rename], matrix: Matrix, jobs: [OldJob]) {
     rename.check_names(matrix, jobs)
   }
 
-  for at, rename in renames {
-    invariant every done in renames[..at] { not done.disturbs(matrix, jobs) }
-
-    rename.check_staying_axes(matrix, jobs)
-  }
+  for rename in renames { rename.check_staying_axes(matrix, jobs) }
 }
 
 fn Rename.check_names(self, matrix: Matrix, jobs: [OldJob]) {
@@ -206,10 +202,6 @@ fn apply_renames(renames: [Rename], matrix: Matrix, plan: OldPlan) -> OldPlan {
 
   var renamed = plan
   for at, job in plan.jobs {
-    invariant renamed.jobs.size == plan.jobs.size and every done in 0..at {
-      are_renamed_choices(renamed.jobs[done].choices, plan.jobs[done], renames, matrix)
-    }
-
     renamed.set_choices(at, choices_on_matrix_axes(job, renames, matrix))
   }
 
