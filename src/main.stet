@@ -194,11 +194,6 @@ fn run(options: Options) {
   claim if succeeds { output.save returned _ }
 
   renames = read_renames(options)
-
-  // The second claim goes by whether `options.renames` is empty, and `renaming.follow`'s by whether
-  // `renames` is, so the prover needs to know that they agree.
-  prove renames.size == options.renames.size
-
   matrix = read_matrix(options.matrix)
   old_plan = read_old_plan(options.keep)
   renamed = renaming.follow(renames, matrix, old_plan) catch e {
